@@ -1,0 +1,95 @@
+// The controller's slots. Each holds a step and says which slot comes next, so programs that end
+// the same way can jump into the same slots.
+import ./steps { Step }
+
+// The position of a slot, or none for the end of a program.
+pub type Link = Size?
+
+pub data Slot { step: Step, next: Link }
+
+pub type BadLink = loops | leaves_memory
+
+// What the controller does: started at `link`, it runs exactly `steps` and then stops.
+pub spec fn runs(slots: [Slot], link: Link, steps: [Step]) -> Bool {
+  at = link else return steps.size == 0
+  at < slots.size
+    and steps.size > 0
+    and slots[at].step == steps[0]
+    and runs(slots, slots[at].next, steps[1..])
+}
+
+pub spec fn has_no_repeats(slots: [Slot]) -> Bool {
+  every a in 0..slots.size {
+    every b in 0..a { slots[a] != slots[b] }
+  }
+}
+
+// Stores a program and returns where it starts. It's stored from its last step to its first, so a
+// slot is reused only if its step and all that follows it are the same.
+pub fn store(edit slots: List<Slot>, steps: [Step]) -> Link {
+  claim runs(slots, result, steps)
+  claim every link: Link, other: List<Step> {
+    if runs(old slots, link, other) { runs(slots, link, other) }
+  }
+
+  claim if has_no_repeats(old slots) { has_no_repeats(slots) }
+
+  var next: Link = none
+  for at, step in reverse steps {
+    invariant runs(slots, next, steps[at..])
+    invariant every link: Link, other: List<Step> {
+      if runs(old slots, link, other) { runs(slots, link, other) }
+    }
+
+    invariant if has_no_repeats(old slots) { has_no_repeats(slots) }
+
+    slot = Slot { step, next }
+    next = slots.find(slot)
+    if next is none {
+      prove every link: Link, other: List<Step> {
+        if runs(slots, link, other) { runs(slots + [slot], link, other) }
+      } by {
+        adding_keeps_program(slots, slot, link, other)
+      }
+
+      next = slots.size
+      slots.push(slot)
+    }
+  }
+
+  next
+}
+
+proof fn adding_keeps_program(slots: [Slot], slot: Slot, link: Link, steps: [Step]) {
+  claim if runs(slots, link, steps) { runs(slots + [slot], link, steps) }
+
+  if link is some(at) and runs(slots, link, steps) {
+    adding_keeps_program(slots, slot, slots[at].next, steps[1..])
+  }
+}
+
+// Where no slot is repeated, no ending is stored in two places.
+pub proof fn endings_are_stored_once(slots: [Slot], a: Link, b: Link, ending: [Step]) {
+  require has_no_repeats(slots), runs(slots, a, ending), runs(slots, b, ending)
+  claim a == b
+}
+
+// Returns the steps that the controller runs from `start`.
+pub fn follow(slots: [Slot], start: Link) -> List<Step> {
+  claim terminates
+  claim if succeeds { runs(slots, start, result) }
+
+  // A program with more steps than there are slots has come to some slot twice.
+  follow_at_most(slots.size, slots, start)
+}
+
+fn follow_at_most(limit: Size, slots: [Slot], link: Link) -> List<Step> {
+  claim if succeeds { runs(slots, link, result) }
+
+  at = link else return []
+  slot = slots.get(at) else fail BadLink.leaves_memory
+  if limit == 0 { fail BadLink.loops }
+  var steps = follow_at_most(limit - 1, slots, slot.next)
+  steps.insert(0, slot.step)
+  steps
+}
