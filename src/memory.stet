@@ -1,0 +1,116 @@
+// A set of named programs that the controller can hold and run.
+import ./slots { BadLink, Link, Slot, follow, has_no_repeats, runs, store }
+import ./steps { Celsius, Step }
+
+// The file has one byte for each of these counts.
+pub type SlotCount = Int where 1 <= it <= 255, "must be from 1 to 255"
+const max_programs = 255
+
+pub type Name = Text
+  where 1 <= it.size <= 255 and is_printable(it), "must be 1 to 255 bytes of printable text"
+
+fn is_printable(text: Str) -> Bool { not text.chars.any(c => c.is_unsafe_to_print()) }
+
+pub data Limits { max_steps: SlotCount, max_celsius: Celsius }
+pub type Programs = Map<Name, List<Step>>
+
+pub type Memory {
+  pub readonly limits: Limits,
+  pub readonly programs: Programs,
+  pub readonly slots: List<Slot>,
+  pub readonly starts: Map<Name, Link>,
+}
+  // The controller runs exactly each program's steps, and then stops.
+  claim every name, program in @programs {
+    @starts.has(name) and runs(@slots, @starts[name], program)
+  }
+  claim @slots.size <= @limits.max_steps and @programs.size <= max_programs
+  claim stay_at_or_below(@programs, @limits.max_celsius)
+
+pub spec fn stay_at_or_below(programs: Programs, max_celsius: Celsius) -> Bool {
+  every _, program in programs {
+    every step in program {
+      if step is :ramp(target, _) { target <= max_celsius }
+    }
+  }
+}
+
+pub type Unfit =
+  | too_hot(name: Name, target: Celsius, limit: Celsius)
+  | too_many_steps(needed: Size, limit: SlotCount)
+  | too_many_programs
+  | never_finishes(name: Name, BadLink)
+
+pub Unfit is Shown {
+  fn text(self) -> Text {
+    match self {
+      :too_hot(name, target, limit) =>
+        "\"{name}\" goes to {target} °C, and the controller's limit is {limit} °C"
+      :too_many_steps(needed, limit) =>
+        "the programs need {needed} step slots, and the controller has {limit}"
+      :too_many_programs => "the controller holds at most {max_programs} programs"
+      :never_finishes(name, :loops) => "\"{name}\" loops, and would never finish"
+      :never_finishes(name, :leaves_memory) => "\"{name}\" jumps to a step that isn't there"
+    }
+  }
+}
+
+// Lays the programs out afresh, in as few slots as sharing their endings allows.
+pub fn pack(limits: Limits, programs: Programs) -> Memory {
+  claim if succeeds { result.limits == limits and result.programs == programs }
+  claim if succeeds { has_no_repeats(result.slots) }
+
+  var slots = List<Slot>(), starts = Map<Name, Link>()
+  for name, program in programs {
+    invariant has_no_repeats(slots)
+    invariant every done, steps in programs {
+      if not _rest.has(done) { starts.has(done) and runs(slots, starts[done], steps) }
+    }
+
+    starts[name] = store(edit slots, program)
+  }
+
+  check_limits(limits, programs, slots.size)
+  Memory { limits, programs, slots, starts }
+}
+
+// Finds the programs in slots that were read from a file, whatever wrote it.
+pub fn unpack(limits: Limits, slots: List<Slot>, starts: Map<Name, Link>) -> Memory {
+  claim if succeeds {
+    result.limits == limits and result.slots == slots and result.starts == starts
+  }
+
+  claim if succeeds {
+    every name: Name { result.programs.has(name) == starts.has(name) }
+  }
+
+  var programs = Programs()
+  for name, start in starts {
+    invariant every done, steps in programs {
+      starts.has(done) and runs(slots, starts[done], steps)
+    }
+
+    programs[name] = follow(slots, start) catch e { fail Unfit.never_finishes(name, e) }
+  }
+
+  check_limits(limits, programs, slots.size)
+  Memory { limits, programs, slots, starts }
+}
+
+fn check_limits(limits: Limits, programs: Programs, slot_count: Size) {
+  claim succeeds
+    == (stay_at_or_below(programs, limits.max_celsius)
+      and slot_count <= limits.max_steps
+      and programs.size <= max_programs)
+
+  for name, program in programs {
+    for step in program {
+      if step is :ramp(target, _) and target > limits.max_celsius {
+        fail Unfit.too_hot(name, target, limits.max_celsius)
+      }
+    }
+  }
+
+  if slot_count > limits.max_steps { fail Unfit.too_many_steps(slot_count, limits.max_steps) }
+  if programs.size > max_programs { fail Unfit.too_many_programs }
+}
