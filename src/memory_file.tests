@@ -1,0 +1,89 @@
+import codec
+import ./memory { Programs, pack }
+
+// Writes a file by hand, from its bytes in hex. This adds the magic and the checksum.
+fn file_of(hex: Str) -> List<u8> {
+  var contents = concat(["KILN", codec.from_hex(hex.replace(" ", "")) else panic("bad hex")])
+  put_checksum(edit contents)
+  contents
+}
+
+// "a" ramps to 600 °C at 100 °C/h and holds for 30 minutes. "ş" jumps to its hold.
+fn sample() -> List<u8> {
+  file_of("01 20 0514  02 48001e0000ff 520258006400  02 016101 02c59f00")
+}
+
+test "the bytes are as FORMAT.md says" {
+  var programs = Programs()
+  programs["a"] = [:ramp(600, 100), :hold(30)]
+  programs["ş"] = [:hold(30)]
+  packed = pack(Limits { max_steps: 32, max_celsius: 1300 }, programs)
+  expect encode(MemoryFile { memory: packed, log: [1, 2] }) == sample() + [1, 2]
+}
+
+test "any memory and log read back" (programs: Programs, log: List<u8>) {
+  packed = pack(
+    Limits { max_steps: 255, max_celsius: 65535 },
+    programs,
+  ) catch :too_many_steps(_, _) {
+    return
+  }
+
+  file = MemoryFile { memory: packed, log }
+  expect decode(encode(file)).memory.programs.keys() == programs.keys()
+  expect decode(encode(file)) == file
+}
+
+test "an edit repacks forward jumps, repeated endings and unused slots, and keeps the log" {
+  slots = "04 520258006402 480063000001 48001e0000ff 48001e0000ff"
+  untidy = file_of("01 20 0514  {slots}  03 016100 02c59f03 016203")
+  expect edited(concat([untidy, "any log"]), "b", :remove) == concat([sample(), "any log"])
+}
+
+test "a file whose programs break the rules is refused" {
+  expect decode(file_of("01 20 0514  02 4800010000 01 4800010000 00  01 016100")) fails :unfit(
+    :never_finishes("a", :loops)
+  )
+  expect decode(file_of("01 20 0514  01 4800010000 01  01 016100")) fails :unfit(
+    :never_finishes("a", :leaves_memory)
+  )
+  expect decode(file_of("01 20 0514  01 5205150064 ff  01 016100")) fails :unfit(
+    :too_hot("a", 1301, 1300)
+  )
+  expect decode(file_of("01 01 0514  02 4800010000 01 4800010000 ff  01 016100")) fails :unfit(
+    :too_many_steps(2, 1)
+  )
+}
+
+test "a malformed field is refused, even with a good checksum" {
+  hex = each(
+    "01 00 0514  00  00",                // no room for any step
+    "01 20 0514  01 5202580000 ff  00",  // a rate of 0
+    "01 20 0514  01 5802580001 ff  00",  // an unknown kind of step
+    "01 20 0514  01 4800010001 ff  00",  // a hold with a rate
+    "01 20 0514  00  02 0161ff 0161ff",  // a repeated name
+    "01 20 0514  00  01 00ff",           // an empty name
+    "01 20 0514  00  01 01c5ff",         // a name that isn't UTF-8
+    "01 20 0514  00  01 011bff",         // a name with a control character
+  )
+  expect decode(file_of(hex)) fails :damaged
+}
+
+test "other files are told apart from damaged ones" {
+  expect decode(each("", "KIL", "minute,celsius")) fails :not_a_memory
+  expect decode(file_of("02")) fails :other_version(2)
+}
+
+test "any changed byte is noticed" {
+  for at in 0..sample().size {
+    for flipped in 1..=255 {
+      var contents = sample()
+      contents[at] ^= u8(flipped)
+      expect decode(contents) fails _
+    }
+  }
+}
+
+test "a file that's cut short is refused" {
+  for size in 4..sample().size { expect decode(sample()[..size]) fails :damaged }
+}
