@@ -1,0 +1,56 @@
+// What the command prints about a memory's programs.
+import unicode
+import ./edits { BadEdit }
+import ./memory { Memory, Name }
+
+pub fn usage(memory: Memory) -> Text {
+  limits = memory.limits
+  "Slots in use: {memory.slots.size} of {limits.max_steps}. Temperature limit: {limits.max_celsius} °C.\n"
+}
+
+pub fn list(memory: Memory) -> Text {
+  if memory.programs.is_empty() { return "There are no programs.\n{usage(memory)}" }
+
+  users = users_of_slots(memory)
+  var rows: List<List<Text>> = [["Program", "Steps", "Shared"]]
+  for name, steps in memory.programs {
+    shared_count = slots_of(memory, name).count(at => users[at].size > 1)
+    rows.push([name, "{steps.size}", "{shared_count}"])
+  }
+
+  unicode.format_table(rows, [:left, :right, :right]) + usage(memory)
+}
+
+pub fn show(memory: Memory, name: Name) -> Text {
+  if not memory.programs.has(name) { fail BadEdit.no_program(name) }
+
+  users = users_of_slots(memory)
+  var rows: List<List<Text>> = [["Step", "Does", "Slot", "Shared with"]]
+  for index, at in slots_of(memory, name) {
+    others = users[at].filter(user => user != name).join(", ")
+    rows.push(["{index + 1}", memory.slots[at].step.description(), "{at}", others])
+  }
+
+  unicode.format_table(rows, [:right, :left, :right, :left])
+}
+
+// Returns the slots that a program goes through. A Memory has no loops, so this ends.
+fn slots_of(memory: Memory, name: Name) -> List<Size> {
+  var positions = List<Size>(), link = memory.starts[name]
+  while link is some(at) {
+    positions.push(at)
+    link = memory.slots[at].next
+  }
+
+  positions
+}
+
+// Returns, for each slot, the programs that go through it.
+fn users_of_slots(memory: Memory) -> List<List<Name>> {
+  var users = List.filled(memory.slots.size, List<Name>())
+  for name, _ in memory.programs {
+    for at in slots_of(memory, name) { users[at].push(name) }
+  }
+
+  users
+}
