@@ -16,10 +16,15 @@ import ./steps { Celsius, Step }
 data Options { file: cli.File, command: Command }
 
 type Command =
-  | new(NewOptions)                // make an empty memory file
-  | list                           // list the programs
-  | show(name: Text)               // show a program's steps, and who shares them
-  | add(name: Text, steps: Steps)  // add a program
+  | new(NewOptions)                              // make an empty memory file
+  | list                                         // list the programs
+  | show(name: Text)                             // show a program's steps, and who shares them
+  | add(name: Text, steps: Steps)                // add a program
+  | replace(name: Text, steps: Steps)            // replace all of a program's steps
+  | remove(name: Text)                           // remove a program
+  | insert(name: Text, number: Int, step: Step)  // insert a step, which gets that number
+  | change(name: Text, number: Int, step: Step)  // change a step
+  | delete(name: Text, number: Int)              // delete a step
 
 data NewOptions {
   max_steps: SlotCount = 32,    // how many steps the controller holds
@@ -68,6 +73,11 @@ fn run(path: Path, command: Command) -> Text {
     :list => program_views.list(load(path).memory)
     :show(name) => program_views.show(load(path).memory, name_of(name))
     :add(name, new_steps) => save_edit(path, name, :add(new_steps))
+    :replace(name, new_steps) => save_edit(path, name, :replace(new_steps))
+    :remove(name) => save_edit(path, name, :remove)
+    :insert(name, number, step) => save_edit(path, name, :insert(number, step))
+    :change(name, number, step) => save_edit(path, name, :change(number, step))
+    :delete(name, number) => save_edit(path, name, :delete(number))
   }
 }
 

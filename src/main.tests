@@ -56,6 +56,40 @@ test "list and show say what's shared" with scenarios {
   })
 }
 
+test "each editing command leaves the tiles' steps alone" with scenarios {
+  (arguments, expected) = each(
+    ("replace Bisküvi ramp:960@60 hold:5", "ramp:960@60 hold:5"),
+    ("insert Bisküvi 3 ramp:800@50", "ramp:950@60 hold:10 ramp:800@50 ramp:100@80"),
+    ("change Bisküvi 2 hold:45", "ramp:950@60 hold:45 ramp:100@80"),
+    ("delete Bisküvi 3", "ramp:950@60 hold:10"),
+    ("remove Bisküvi", "missing"),
+  )
+  with_kiln(() => {
+    _ = output_of("k {arguments}")
+    expect saved_steps("Bisküvi") == expected
+    expect saved_steps("Çini") == "ramp:600@100 ramp:900@150 hold:10 ramp:100@80"
+  })
+}
+
+fn saved_steps(name: Str) -> Text {
+  saved = decode(read_file_bytes("k") else panic("k exists")).memory
+  program = saved.programs.get(name) else return "missing"
+  program.map(step => "{step}").join(" ")
+}
+
+test "an edit that can't be made changes nothing" with scenarios {
+  with_kiln(() => {
+    expect_failure("k remove Sır", 1, `there's no program named "Sır"`)
+    expect_failure("k delete Çini 5", 1, "there's no step 5 in a program of 4 steps")
+    _ = output_of("k add Sır hold:1 hold:2")
+    expect_failure(
+      "k insert Çini 5 hold:1",
+      1,
+      "refused: the programs need 10 step slots, and the controller has 8",
+    )
+  })
+}
+
 test "a name is found however its accents were typed, and ı isn't i" with scenarios {
   with_kiln(() => {
     expect output_of("k show C\u{327}ini") == output_of("k show Çini")
@@ -116,6 +150,8 @@ table Concurrent | arguments: Str {
   list           | "k list"
   create         | "fresh new"
   add            | "k add Sır ramp:1050@120 hold:10 ramp:100@80"
+  change         | "k change Bisküvi 2 hold:45"
+  remove         | "k remove Bisküvi"
   add_too_many   | "k add Kupa hold:1 hold:2 hold:3"  // This fits, but not as well as `add`.
 }
 
@@ -127,6 +163,6 @@ test "two commands at once act as if one ran after the other" (
 }
 
 test "whatever fails, the file is the old one or the new one" with scenarios {
-  arguments = each("fresh new", "k add Sır ramp:1050@120 hold:10 ramp:100@80")
+  arguments = each("fresh new", "k add Sır ramp:1050@120 hold:10 ramp:100@80", "k delete Çini 1")
   with_kiln(() => check_all_or_nothing(arguments))
 }
