@@ -27,3 +27,19 @@ A **link** is one byte: the position of a slot, counted from 0, or 255 for the e
 | 4 | the checksum of all of the above |
 
 Programs share an ending by linking to the same slot. Links may point forward or backward.
+
+## Log
+The controller appends one record after each firing. It holds its own copy of the steps, so it still says what was meant to happen after the program has been edited or removed.
+
+| Bytes | Holds |
+|-|-|
+| 4 | `FIRE` |
+| 4 | the date: 2 bytes for the year, 1 for the month and 1 for the day |
+| varies | the program's name |
+| 1 | the number of steps that follow |
+| 5 each | a step |
+| 4 | the number of readings that follow, at least 1 |
+| 6 each | a reading: 4 bytes for the minutes since the start, and 2 for the temperature in °C, which is signed |
+| 4 | the checksum of the rest of this record |
+
+The first reading is at minute 0, and each is later than the one before. A power cut may leave part of a record, with later ones after it. A reader skips to the next `FIRE` that begins a whole record.

@@ -1,0 +1,72 @@
+import codec
+
+fn sample(celsius: i16) -> Firing {
+  Firing {
+    date: Date.of(2027, 1, 5) else panic("that's a date"),
+    name: "a",
+    steps: [:ramp(600, 100)],
+    readings: [Reading { minute: 0, celsius: -2 }, Reading { minute: 10, celsius }],
+  }
+}
+
+// Writes a record by hand, from its bytes in hex. This adds the marker and the checksum.
+fn record_of(hex: Str) -> List<u8> {
+  var record = concat(["FIRE", codec.from_hex(hex.replace(" ", "")) else panic("bad hex")])
+  put_checksum(edit record)
+  record
+}
+
+test "the bytes are as FORMAT.md says" {
+  expect encode_firing(sample(16))
+    == record_of("07eb0105 0161 01 5202580064 00000002 00000000fffe 0000000a0010")
+}
+
+test "any firings read back" (firings: List<Firing>) {
+  log = firings.flat_map(firing => encode_firing(firing))
+  expect decode_log(log) == FiringLog { firings, damaged_bytes: 0 }
+}
+
+test "a program may be named like the marker" {
+  firing = Firing { ..sample(0), name: "FIREFIRE" }
+  expect decode_log(encode_firing(firing)) == FiringLog { firings: [firing], damaged_bytes: 0 }
+}
+
+test "a changed byte costs only its own firing" (flipped: u8) {
+  if flipped == 0 { return }
+  for at in 0..encode_firing(sample(2)).size {
+    var damaged = encode_firing(sample(2))
+    damaged[at] ^= flipped
+    expect decode_log(encode_firing(sample(1)) + damaged + encode_firing(sample(3)))
+      == FiringLog { firings: [sample(1), sample(3)], damaged_bytes: damaged.size }
+  }
+}
+
+test "a record that was cut short costs only its own firing" {
+  (whole, cut) = (encode_firing(sample(1)), encode_firing(sample(2)))
+  for size in 0..cut.size {
+    expected = FiringLog { firings: [sample(1)], damaged_bytes: size }
+    expect decode_log(concat([whole, cut[..size]])) == expected
+    expect decode_log(concat([cut[..size], whole])) == expected
+  }
+}
+
+test "a firing is found even if its marker completes the checksum of a record that was cut short" {
+  var celsius: i16 = 0
+  while not encode_firing(sample(celsius)).ends_with("F") { celsius += 1 }
+  cut = encode_firing(sample(celsius))
+  expect decode_log(concat([cut[..cut.size - 1], encode_firing(sample(-1))]))
+    == FiringLog { firings: [sample(celsius), sample(-1)], damaged_bytes: 0 }
+}
+
+test "a record that breaks the format's rules is damage, even with a good checksum" {
+  record = record_of(
+    each(
+      "07eb021e 0161 00 00000001 000000000014",               // February 30
+      "07eb0105 0161 00 00000000",                            // no readings
+      "07eb0105 0161 00 00000001 000000010014",               // none at minute 0
+      "07eb0105 0161 00 00000002 000000000014 000000000015",  // two in one minute
+      "07eb0105 0161 00 ffffffff 000000000014",               // fewer than it says
+    )
+  )
+  expect decode_log(record) == FiringLog { firings: [], damaged_bytes: record.size }
+}
