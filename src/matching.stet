@@ -1,0 +1,55 @@
+// Matches a firing's readings against the steps that it was meant to follow.
+import ./firing_log { Firing, Reading }
+import ./schedule { Stage, is_schedule, schedule }
+import ./steps { Celsius }
+
+// How the kiln did during one step.
+pub data Outcome {
+  stage: Stage,
+  reading_count: Size,
+  behind: List<Reading>,  // too cold while heating, or too hot while cooling
+  ahead: List<Reading>,   // the other way around
+}
+
+spec fn is_too_cold(stage: Stage, reading: Reading, tolerance: Celsius) -> Bool {
+  stage.covers(reading.minute) and reading.celsius < stage.set_point(reading.minute) - tolerance
+}
+
+spec fn is_too_hot(stage: Stage, reading: Reading, tolerance: Celsius) -> Bool {
+  stage.covers(reading.minute) and reading.celsius > stage.set_point(reading.minute) + tolerance
+}
+
+// The outcome has every reading that was off by more than the tolerance, and no other.
+spec fn is_fair(outcome: Outcome, readings: [Reading], tolerance: Celsius) -> Bool {
+  cold = readings.filter(reading => is_too_cold(outcome.stage, reading, tolerance))
+  hot = readings.filter(reading => is_too_hot(outcome.stage, reading, tolerance))
+  (outcome.behind, outcome.ahead)
+    == if outcome.stage.is_cooling { (hot, cold) } else { (cold, hot) }
+}
+
+// Returns an outcome for each of the firing's steps.
+pub fn match_firing(firing: Firing, tolerance: Celsius) -> List<Outcome> {
+  claim is_schedule(result.map(outcome => outcome.stage), firing.readings[0].celsius, firing.steps)
+  claim every outcome in result { is_fair(outcome, firing.readings, tolerance) }
+
+  stages = schedule(firing.readings[0].celsius, firing.steps)
+  stages.map(stage => match_stage(stage, firing.readings, tolerance))
+}
+
+fn match_stage(stage: Stage, readings: [Reading], tolerance: Celsius) -> Outcome {
+  claim result.stage == stage and is_fair(result, readings, tolerance)
+
+  var outcome = Outcome { stage, reading_count: 0, behind: [], ahead: [] }
+  for at, reading in readings {
+    invariant outcome.stage == stage and is_fair(outcome, readings[..at], tolerance)
+
+    if not stage.covers(reading.minute) { continue }
+    outcome.reading_count += 1
+    shortfall = Int(stage.set_point(reading.minute)) - reading.celsius
+    lag = if stage.is_cooling { -shortfall } else { shortfall }
+    if lag > tolerance { outcome.behind.push(reading) }
+    if -lag > tolerance { outcome.ahead.push(reading) }
+  }
+
+  outcome
+}
