@@ -4,11 +4,14 @@
 import cli
 import io
 import system
+import time { Date }
 import unicode
 import ./edits { Edit }
+import ./firing_log { decode_log }
 import ./memory { Limits, Name, Programs, SlotCount, pack }
-import ./memory_file { MemoryFile, Unreadable, decode, edited, encode }
+import ./memory_file { MemoryFile, Unreadable, decode, edited, encode, with_firing }
 import ./program_views
+import ./readings_csv { BadReadings, parse_readings }
 import ./steps { Celsius, Step }
 
 // Edits the firing programs in a kiln controller's memory file.
@@ -16,15 +19,16 @@ import ./steps { Celsius, Step }
 data Options { file: cli.File, command: Command }
 
 type Command =
-  | new(NewOptions)                              // make an empty memory file
-  | list                                         // list the programs
-  | show(name: Text)                             // show a program's steps, and who shares them
-  | add(name: Text, steps: Steps)                // add a program
-  | replace(name: Text, steps: Steps)            // replace all of a program's steps
-  | remove(name: Text)                           // remove a program
-  | insert(name: Text, number: Int, step: Step)  // insert a step, which gets that number
-  | change(name: Text, number: Int, step: Step)  // change a step
-  | delete(name: Text, number: Int)              // delete a step
+  | new(NewOptions)                                // make an empty memory file
+  | list                                           // list the programs
+  | show(name: Text)                               // show a program's steps, and who shares them
+  | add(name: Text, steps: Steps)                  // add a program
+  | replace(name: Text, steps: Steps)              // replace all of a program's steps
+  | remove(name: Text)                             // remove a program
+  | insert(name: Text, number: Int, step: Step)    // insert a step, which gets that number
+  | change(name: Text, number: Int, step: Step)    // change a step
+  | delete(name: Text, number: Int)                // delete a step
+  | record(name: Text, date: Date, csv: cli.File)  // log a firing, from columns minute,celsius
 
 data NewOptions {
   max_steps: SlotCount = 32,    // how many steps the controller holds
@@ -53,17 +57,26 @@ fn create(path: Path, options: NewOptions) -> Text {
   program_views.usage(empty)
 }
 
-// Several potters may edit the file at once. `io.update` has them take turns.
-fn save_edit(path: Path, typed_name: Str, request: Edit) -> Text {
-  name = name_of(typed_name)
-  var usage = ""
+// Several potters may change the file at once. `io.update` has them take turns.
+fn update<E>(path: Path, change: readonly fn([u8]) -> List<u8> fails E) -> MemoryFile {
+  var updated = List<u8>()
   io.update(path, contents => {
-    updated = edited(contents else fail io.error(path, :missing), name, request)
-    usage = program_views.usage(decode(updated).memory)
+    updated = change(contents else fail io.error(path, :missing))
     updated
   })
 
-  usage
+  decode(updated)
+}
+
+fn save_edit(path: Path, typed_name: Str, request: Edit) -> Text {
+  name = name_of(typed_name)
+  program_views.usage(update(path, contents => edited(contents, name, request)).memory)
+}
+
+fn record(path: Path, name: Name, date: Date, csv_path: Path) -> Text {
+  readings = parse_readings(io.read_text(csv_path))
+  saved = update(path, contents => with_firing(contents, date, name, readings))
+  "Recorded firing {decode_log(saved.log).firings.size}.\n"
 }
 
 // Returns what to print.
@@ -78,6 +91,7 @@ fn run(path: Path, command: Command) -> Text {
     :insert(name, number, step) => save_edit(path, name, :insert(number, step))
     :change(name, number, step) => save_edit(path, name, :change(number, step))
     :delete(name, number) => save_edit(path, name, :delete(number))
+    :record(name, date, csv) => record(path, name_of(name), date, csv.path())
   }
 }
 
@@ -96,6 +110,7 @@ fn main() -> u8 {
       edits.BadEdit(reason) => report_error(refused, "{reason}")
       memory.Unfit(reason) => report_error(refused, "refused: {reason}")
       BadName(reason) => report_error(bad_input, "{reason}")
+      BadReadings(reason) => report_error(bad_input, "{reason}")
       Unreadable(reason) => report_error(bad_input, "{options.file.text()}: {reason}")
       io.Error(reason) => report_error(bad_input, reason.unquoted())
     }

@@ -4,9 +4,23 @@ import server/scenarios {
   start_command, write_file,
 }
 
+// Çini keeps up to 600 °C, lags on its way to 900 °C, and then cools too slowly.
+const slow_firing = """
+  minute,celsius
+  0,20
+  180,318
+  348,596
+  400,712
+  440,790
+  468,852
+  478,880
+  778,510
+  1078,160
+  """
+
 // Runs a test's commands on a machine whose file k has two programs with the same ending.
 fn with_kiln(scene: fn()) {
-  scenarios.run(main, autostart: false, () => {
+  scenarios.run(main, autostart: false, files: [("slow.csv", slow_firing)], () => {
     _ = output_of("k new --max-steps 8 --max-celsius 1100")
     _ = output_of("k add Bisküvi ramp:950@60 hold:10 ramp:100@80")
     _ = output_of("k add Çini ramp:600@100 ramp:900@150 hold:10 ramp:100@80")
@@ -132,6 +146,32 @@ test "a file that's missing, foreign or in the way is left alone" with scenarios
   })
 }
 
+test "a firing is appended with its steps, and edits keep it" with scenarios {
+  with_kiln(() => {
+    before = read_file_bytes("k") else panic("k exists")
+    expect output_of("k record Çini 2027-01-05 slow.csv") == "Recorded firing 1.\n"
+    log = decode(read_file_bytes("k") else panic("k exists")).log
+    expect read_file_bytes("k") == before + log
+
+    [firing] = decode_log(log).firings else panic("there's one firing")
+    expect firing.steps == decode(before).memory.programs["Çini"]
+    expect firing.readings.size == 9
+
+    _ = output_of("k remove Çini")
+    expect decode(read_file_bytes("k") else panic("k exists")).log == log
+  })
+}
+
+test "a firing needs a program and good readings" with scenarios {
+  with_kiln(() => {
+    expect_failure("k record Sır 2027-01-05 slow.csv", 1, `there's no program named "Sır"`)
+    expect_failure("k record Çini 2027-01-05 absent", 2, "absent: no such file or folder")
+
+    write_file("late.csv", "minute,celsius\n5,20\n")
+    expect_failure("k record Çini 2027-01-05 late.csv", 2, "the readings must begin at minute 0")
+  })
+}
+
 test "a wrong command line exits with 2" with scenarios {
   arguments =
     each("k", "k add a", "k add a ramp:600@0", "n new --max-steps 0", "n new --max-steps 256")
@@ -152,6 +192,7 @@ table Concurrent | arguments: Str {
   add            | "k add Sır ramp:1050@120 hold:10 ramp:100@80"
   change         | "k change Bisküvi 2 hold:45"
   remove         | "k remove Bisküvi"
+  record         | "k record Bisküvi 2027-01-05 slow.csv"
   add_too_many   | "k add Kupa hold:1 hold:2 hold:3"  // This fits, but not as well as `add`.
 }
 
@@ -163,6 +204,11 @@ test "two commands at once act as if one ran after the other" (
 }
 
 test "whatever fails, the file is the old one or the new one" with scenarios {
-  arguments = each("fresh new", "k add Sır ramp:1050@120 hold:10 ramp:100@80", "k delete Çini 1")
+  arguments = each(
+    "fresh new",
+    "k add Sır ramp:1050@120 hold:10 ramp:100@80",
+    "k delete Çini 1",
+    "k record Çini 2027-01-05 slow.csv",
+  )
   with_kiln(() => check_all_or_nothing(arguments))
 }

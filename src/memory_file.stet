@@ -1,6 +1,8 @@
 // Reads and writes the controller's file, as FORMAT.md describes it.
 import cursor { Cursor }
-import ./edits { Edit, apply }
+import time { Date }
+import ./edits { BadEdit, Edit, apply }
+import ./firing_log { Firing, Readings, encode_firing }
 import ./fields { Malformed, put_checksum, put_name, put_step, read_checksum, read_name, read_step }
 import ./memory { Limits, Memory, Name, SlotCount, Unfit, unpack }
 import ./slots { Link, Slot }
@@ -34,6 +36,15 @@ pub fn edited(contents: [u8], name: Name, request: Edit) -> List<u8> {
 
   file = decode(contents)
   encode(MemoryFile { memory: apply(file.memory, name, request), log: file.log })
+}
+
+// Returns the file's new contents after a firing of the program as it is now.
+pub fn with_firing(contents: [u8], date: Date, name: Name, readings: Readings) -> List<u8> {
+  claim if succeeds { result.starts_with(contents) }
+
+  memory = decode(contents).memory
+  steps = memory.programs.get(name) else fail BadEdit.no_program(name)
+  contents + encode_firing(Firing { date, name, steps, readings })
 }
 
 pub fn encode(file: MemoryFile) -> List<u8> {
