@@ -7,14 +7,15 @@ import system
 import time { Date }
 import unicode
 import ./edits { Edit }
-import ./firing_log { decode_log }
-import ./memory { Limits, Name, Programs, SlotCount, pack }
+import ./firing_log { Firing, decode_log }
+import ./firing_views { NoFiring }
+import ./memory { Limits, Memory, Name, Programs, SlotCount, pack }
 import ./memory_file { MemoryFile, Unreadable, decode, edited, encode, with_firing }
 import ./program_views
 import ./readings_csv { BadReadings, parse_readings }
 import ./steps { Celsius, Step }
 
-// Edits the firing programs in a kiln controller's memory file.
+// Edits the firing programs in a kiln controller's memory file, and checks its logged firings.
 // A step is ramp:CELSIUS@RATE, with the rate in °C an hour, or hold:MINUTES.
 data Options { file: cli.File, command: Command }
 
@@ -28,11 +29,17 @@ type Command =
   | insert(name: Text, number: Int, step: Step)    // insert a step, which gets that number
   | change(name: Text, number: Int, step: Step)    // change a step
   | delete(name: Text, number: Int)                // delete a step
+  | firings(MatchOptions)                          // list the firings, and how they went
+  | firing(number: Int, MatchOptions)              // compare a firing with its steps
   | record(name: Text, date: Date, csv: cli.File)  // log a firing, from columns minute,celsius
 
 data NewOptions {
   max_steps: SlotCount = 32,    // how many steps the controller holds
   max_celsius: Celsius = 1300,  // the highest temperature that it allows
+}
+
+data MatchOptions {
+  tolerance: Celsius = 15,  // how many °C a reading may be off
 }
 
 type Steps = List<Step> where it.size > 0
@@ -79,9 +86,17 @@ fn record(path: Path, name: Name, date: Date, csv_path: Path) -> Text {
   "Recorded firing {decode_log(saved.log).firings.size}.\n"
 }
 
-// Returns what to print.
-fn run(path: Path, command: Command) -> Text {
-  match command {
+// What to print, and how much of the log had to be left out of it.
+data Output { text: Text, damaged_bytes: Size = 0 }
+
+fn view_log<E>(path: Path, view: fn(Memory, [Firing]) -> Text fails E) -> Output {
+  file = load(path)
+  log = decode_log(file.log)
+  Output { text: view(file.memory, log.firings), damaged_bytes: log.damaged_bytes }
+}
+
+fn run(path: Path, command: Command) -> Output {
+  text = match command {
     :new(options) => create(path, options)
     :list => program_views.list(load(path).memory)
     :show(name) => program_views.show(load(path).memory, name_of(name))
@@ -92,12 +107,20 @@ fn run(path: Path, command: Command) -> Text {
     :change(name, number, step) => save_edit(path, name, :change(number, step))
     :delete(name, number) => save_edit(path, name, :delete(number))
     :record(name, date, csv) => record(path, name_of(name), date, csv.path())
+    :firings(options) =>
+      return view_log(path, (_, firings) => firing_views.list(firings, options.tolerance))
+    :firing(number, options) => return view_log(path, (current, firings) => {
+      firing_views.show(current, firings, number, options.tolerance)
+    })
   }
+
+  Output { text }
 }
 
 const refused: u8 = 1
 const bad_input: u8 = 2
 const output_lost: u8 = 3
+const log_damaged: u8 = 4
 
 fn report_error(exit_code: u8, message: Str) -> u8 {
   io.report(exit_code, "kiln: {system.unquoted_line(message)}")
@@ -108,6 +131,7 @@ fn main() -> u8 {
   output = run(options.file.path(), options.command) catch e {
     return match e {
       edits.BadEdit(reason) => report_error(refused, "{reason}")
+      NoFiring(reason) => report_error(refused, "{reason}")
       memory.Unfit(reason) => report_error(refused, "refused: {reason}")
       BadName(reason) => report_error(bad_input, "{reason}")
       BadReadings(reason) => report_error(bad_input, "{reason}")
@@ -116,8 +140,13 @@ fn main() -> u8 {
     }
   }
 
-  io.with_stdout(add => add(output)) catch e {
+  io.with_stdout(add => add(output.text)) catch e {
     return report_error(output_lost, "the output is incomplete: {e.text()}")
+  }
+
+  if output.damaged_bytes > 0 {
+    skipped = output.damaged_bytes.with_noun("damaged byte")
+    return report_error(log_damaged, "skipped {skipped} in the log, so a firing may be missing")
   }
 
   0

@@ -172,6 +172,64 @@ test "a firing needs a program and good readings" with scenarios {
   })
 }
 
+test "a report shows where a firing fell behind, even after its program is edited" with scenarios {
+  heading = "Firing 1: Çini on 2027-01-05, from 20 °C, with a tolerance of 15 °C\n"
+  note = "The program has since been changed or removed. These were its steps on the day.\n"
+  body = """
+    Step  From     To  Meant to                    Result
+       1  0:00   5:48  ramp to 600 °C at 100 °C/h  on track
+       2  5:48   7:48  ramp to 900 °C at 150 °C/h  behind at 3 of 3 readings (6:40 to 7:48)
+                                                     at worst 48 °C too cold, at 7:48
+       3  7:48   7:58  hold for 10 min             behind at 1 of 1 reading (7:58)
+                                                     at worst 20 °C too cold, at 7:58
+       4  7:58  17:58  ramp to 100 °C at 80 °C/h   behind at 1 of 2 readings (17:58)
+                                                     at worst 60 °C too hot, at 17:58
+    Result: fell behind in step 2, at 6:40
+
+    """
+  with_kiln(() => {
+    _ = output_of("k record Çini 2027-01-05 slow.csv")
+    _ = output_of("k change Bisküvi 2 hold:45")
+    expect output_of("k firing 1") == heading + body
+
+    _ = output_of("k change Çini 2 ramp:900@120")
+    expect output_of("k firing 1") == heading + note + body
+  })
+}
+
+test "the list of firings has each one's result, at the tolerance that's asked for" with scenarios {
+  with_kiln(() => {
+    expect output_of("k firings") == "There are no firings.\n"
+    _ = output_of("k record Çini 2027-01-05 slow.csv")
+    _ = output_of("k record Bisküvi 2027-01-06 slow.csv")
+    expect output_of("k firings --tolerance 60") == """
+      Firing  Date        Program  Result
+           1  2027-01-05  Çini     on track at every reading
+           2  2027-01-06  Bisküvi  fell behind in step 1, at 12:58; the readings stop at 17:58 of 26:18
+
+      """
+    expect_failure("k firing 0", 1, "there's no firing 0 in a log of 2 readable firings")
+    expect_failure("k firing 3", 1, "there's no firing 3 in a log of 2 readable firings")
+  })
+}
+
+test "a damaged log is kept by edits, and its whole firings are still reported" with scenarios {
+  with_kiln(() => {
+    write_file("k", concat([read_file_bytes("k") else panic("k exists"), "FIRE!"]))
+    _ = output_of("k remove Bisküvi")
+    expect output_of("k record Çini 2027-01-05 slow.csv") == "Recorded firing 1.\n"
+    expect run_command("k firings") == CommandResult {
+      exit_code: 4,
+      stdout: """
+        Firing  Date        Program  Result
+             1  2027-01-05  Çini     fell behind in step 2, at 6:40
+
+        """,
+      stderr: "kiln: skipped 5 damaged bytes in the log, so a firing may be missing\n",
+    }
+  })
+}
+
 test "a wrong command line exits with 2" with scenarios {
   arguments =
     each("k", "k add a", "k add a ramp:600@0", "n new --max-steps 0", "n new --max-steps 256")

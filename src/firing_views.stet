@@ -1,0 +1,106 @@
+// What the command prints about recorded firings.
+import unicode
+import ./firing_log { Firing, Reading }
+import ./matching { Outcome, match_firing }
+import ./memory { Memory }
+import ./schedule { Stage }
+import ./steps { Celsius }
+
+pub data NoFiring { number: Int, firing_count: Size }
+
+pub NoFiring is Shown {
+  fn text(self) -> Text {
+    "there's no firing {@number} in a log of {@firing_count.with_noun("readable firing")}"
+  }
+}
+
+pub fn list(firings: [Firing], tolerance: Celsius) -> Text {
+  if firings.is_empty() { return "There are no firings.\n" }
+
+  var rows: List<List<Text>> = [["Firing", "Date", "Program", "Result"]]
+  for index, firing in firings {
+    result = summary(firing, match_firing(firing, tolerance))
+    rows.push(["{index + 1}", "{firing.date}", firing.name, result])
+  }
+
+  unicode.format_table(rows, [:right])
+}
+
+// Firings are numbered from 1.
+pub fn show(memory: Memory, firings: [Firing], number: Int, tolerance: Celsius) -> Text {
+  if not (1 <= number <= firings.size) { fail NoFiring { number, firing_count: firings.size } }
+  firing = firings[number - 1]
+  outcomes = match_firing(firing, tolerance)
+
+  var report =
+    "Firing {number}: {firing.name} on {firing.date}, from {firing.readings[0].celsius} °C, "
+  report.add("with a tolerance of {tolerance} °C\n")
+  if memory.programs.get(firing.name) != firing.steps {
+    report.add("The program has since been changed or removed. These were its steps on the day.\n")
+  }
+
+  var rows: List<List<Text>> = [["Step", "From", "To", "Meant to", "Result"]]
+  for index, outcome in outcomes {
+    stage = outcome.stage
+    for line_index, line in findings(outcome) {
+      rows.push(
+        if line_index == 0 {
+          ["{index + 1}", clock(stage.start), clock(stage.end), stage.step.description(), line]
+        } else {
+          ["", "", "", "", line]
+        }
+      )
+    }
+  }
+
+  report
+    + unicode.format_table(rows, [:right, :right, :right])
+    + "Result: {summary(firing, outcomes)}\n"
+}
+
+fn findings(outcome: Outcome) -> List<Text> {
+  stage = outcome.stage
+  if stage.start == stage.end { return ["takes no time"] }
+  if outcome.reading_count == 0 { return ["no readings"] }
+
+  lines = drift("behind", outcome.behind, outcome) + drift("ahead", outcome.ahead, outcome)
+  if lines.is_empty() { ["on track"] } else { lines }
+}
+
+// Describes the readings that were off in one direction, if there were any.
+fn drift(direction: Str, off: [Reading], outcome: Outcome) -> List<Text> {
+  worst = off.max_by(reading => excess(outcome.stage, reading).abs()) else return []
+  (first, last) = (clock(off[0].minute), clock(off[off.size - 1].minute))
+  times = if off.size == 1 { first } else { "{first} to {last}" }
+  degrees = excess(outcome.stage, worst)
+  [
+    "{direction} at {off.size} of {outcome.reading_count.with_noun("reading")} ({times})",
+    "  at worst {degrees.abs()} °C too {if degrees > 0 { "hot" } else { "cold" }}, at {clock(worst.minute)}",
+  ]
+}
+
+fn excess(stage: Stage, reading: Reading) -> Int {
+  Int(reading.celsius) - stage.set_point(reading.minute)
+}
+
+fn summary(firing: Firing, outcomes: [Outcome]) -> Text {
+  verdict = if outcomes.find_where(outcome => not outcome.behind.is_empty()) is some(at) {
+    "fell behind in step {at + 1}, at {clock(outcomes[at].behind[0].minute)}"
+  } else if outcomes.find_where(outcome => not outcome.ahead.is_empty()) is some(at) {
+    "ran ahead in step {at + 1}, at {clock(outcomes[at].ahead[0].minute)}"
+  } else if outcomes.any(outcome => outcome.reading_count > 0) {
+    "on track at every reading"
+  } else {
+    "no readings to compare"
+  }
+
+  last_minute = firing.readings[firing.readings.size - 1].minute
+  if outcomes.last() is some(last) and last_minute < last.stage.end {
+    return "{verdict}; the readings stop at {clock(last_minute)} of {clock(last.stage.end)}"
+  }
+
+  verdict
+}
+
+// Hours and minutes since the firing began.
+fn clock(minutes: Int) -> Text { "{minutes / 60}:{(minutes % 60).zero_pad(2)}" }

@@ -1,0 +1,54 @@
+import time { Date }
+import ./memory { Limits, Programs, pack }
+
+// From 20 °C, this reaches 120 °C at 1:00 and holds until 1:30.
+fn firing_of(pairs: [(u32, i16)]) -> Firing {
+  Firing {
+    date: Date.of(2027, 1, 5) else panic("that's a date"),
+    name: "a",
+    steps: [:ramp(120, 100), :hold(0), :hold(30)],
+    readings: pairs.map(((minute, celsius)) => Reading { minute, celsius }),
+  }
+}
+
+fn summary_of(pairs: [(u32, i16)]) -> Text {
+  firing = firing_of(pairs)
+  summary(firing, match_firing(firing, 15))
+}
+
+test "falling behind comes before running ahead" {
+  expect summary_of([(0, 20), (30, 90), (70, 90), (90, 80)]) == "fell behind in step 3, at 1:10"
+  expect summary_of([(0, 20), (30, 90), (90, 120)]) == "ran ahead in step 1, at 0:30"
+  expect summary_of([(0, 20), (30, 70), (90, 120)]) == "on track at every reading"
+}
+
+test "a firing whose readings stop early doesn't pass for a finished one" {
+  expect summary_of([(0, 20), (89, 120)])
+    == "on track at every reading; the readings stop at 1:29 of 1:30"
+  expect summary_of([(0, 20)]) == "no readings to compare; the readings stop at 0:00 of 1:30"
+  expect summary_of([(0, 20), (91, 120)]) == "no readings to compare"
+}
+
+test "a step may be both behind and ahead, or have nothing to judge" {
+  empty = pack(Limits { max_steps: 1, max_celsius: 0 }, Programs())
+  firing = firing_of([(0, 20), (6, 50), (30, 40), (36, 80), (42, 60), (48, 84)])
+  expect show(empty, [firing], 1, 15) == """
+    Firing 1: a on 2027-01-05, from 20 °C, with a tolerance of 15 °C
+    The program has since been changed or removed. These were its steps on the day.
+    Step  From    To  Meant to                    Result
+       1  0:00  1:00  ramp to 120 °C at 100 °C/h  behind at 3 of 5 readings (0:30 to 0:48)
+                                                    at worst 30 °C too cold, at 0:30
+                                                  ahead at 1 of 5 readings (0:06)
+                                                    at worst 20 °C too hot, at 0:06
+       2  1:00  1:00  hold for 0 min              takes no time
+       3  1:00  1:30  hold for 30 min             no readings
+    Result: fell behind in step 1, at 0:30; the readings stop at 0:48 of 1:30
+
+    """
+}
+
+test "any firing that a log can hold is reported" (firing: Firing, tolerance: Celsius) {
+  empty = pack(Limits { max_steps: 1, max_celsius: 0 }, Programs())
+  expect show(empty, [firing], 1, tolerance).lines().size >= 4 + firing.steps.size
+  expect list([firing], tolerance).lines().size == 2
+}
