@@ -1,0 +1,139 @@
+#!/usr/bin/env python3
+"""Checks the built program against a second reader and writer of FORMAT.md, and at full size."""
+import os
+import random
+import struct
+import subprocess
+import zlib
+from pathlib import Path
+
+END = 255
+FILE = Path("kiln.mem")
+
+
+def kiln(*arguments):
+    command = [os.environ["PROGRAM"], str(FILE), *map(str, arguments)]
+    return subprocess.run(command, capture_output=True, encoding="utf-8")
+
+
+def succeed(*arguments):
+    done = kiln(*arguments)
+    assert done.returncode == 0, done.stderr
+    return done.stdout
+
+
+def typed(step):
+    kind, value, rate = step
+    return f"ramp:{value}@{rate}" if kind == b"R" else f"hold:{value}"
+
+
+def name_field(name):
+    return bytes([len(name.encode())]) + name.encode()
+
+
+def with_checksum(data):
+    return data + struct.pack(">I", zlib.crc32(data))
+
+
+def firing_record(name, steps, readings):
+    return with_checksum(
+        b"FIRE" + struct.pack(">HBB", 2027, 1, 5) + name_field(name) + bytes([len(steps)])
+        + b"".join(struct.pack(">cHH", *step) for step in steps)
+        + struct.pack(">I", len(readings))
+        + b"".join(struct.pack(">Ih", *reading) for reading in readings)
+    )
+
+
+def read_as_controller():
+    """Returns the steps that each program runs, the number of slots, and the log."""
+    data = FILE.read_bytes()
+    assert data[:5] == b"KILN\x01"
+    slots = [struct.unpack_from(">cHHB", data, 9 + 6 * i) for i in range(data[8])]
+    at = 9 + 6 * len(slots)
+    count, at = data[at], at + 1
+    programs = {}
+    for _ in range(count):
+        end = at + 1 + data[at]
+        name, link, at = data[at + 1:end].decode(), data[end], end + 1
+        programs[name] = []
+        while link != END:
+            assert len(programs[name]) < len(slots), "it loops"
+            programs[name].append(slots[link][:3])
+            link = slots[link][3]
+    assert data[:at + 4] == with_checksum(data[:at])
+    return programs, len(slots), data[at + 4:]
+
+
+def count_endings(programs):
+    return len({tuple(steps[i:]) for steps in programs.values() for i in range(len(steps))})
+
+
+def random_edit(rng, programs):
+    """Returns a command, and the programs that it asks for."""
+    def step():
+        usual = [(b"R", 1000, 100), (b"R", 1000, 101), (b"H", 10, 0)]
+        return rng.choice(usual * 6 + [(b"R", 1001, 100)])
+
+    name = rng.choice(["Çini", "Işık", "ışık", "Sır"])
+    steps = programs.get(name)
+    verb = rng.choice(["replace", "remove", "insert", "insert", "change", "delete"])
+    if not steps or verb == "replace":
+        new = [step() for _ in range(rng.randint(1, 4))]
+        return ["add" if steps is None else "replace", name, *map(typed, new)], {**programs, name: new}
+    if verb == "remove":
+        return [verb, name], {other: kept for other, kept in programs.items() if other != name}
+    at = rng.randrange(len(steps) + (verb == "insert"))
+    added = [] if verb == "delete" else [step()]
+    new = steps[:at] + added + steps[at + (verb != "insert"):]
+    return [verb, name, at + 1, *map(typed, added)], {**programs, name: new}
+
+
+def check_random_edits():
+    succeed("new", "--max-steps", 8, "--max-celsius", 1000)
+    log = firing_record("Çini", [(b"H", 10, 0)], [(0, 20)]) + b"FIRE and a torn record"
+    FILE.write_bytes(FILE.read_bytes() + log)
+    rng, programs, refusals = random.Random(1), {}, 0
+    for _ in range(400):
+        command, wanted = random_edit(rng, programs)
+        too_hot = any((b"R", 1001, 100) in steps for steps in wanted.values())
+        is_refused = too_hot or count_endings(wanted) > 8
+        assert kiln(*command).returncode == int(is_refused), command
+        refusals += is_refused
+        if not is_refused:
+            programs = wanted
+        assert read_as_controller() == (programs, count_endings(programs), log), command
+    assert 40 < refusals < 200, refusals
+    FILE.unlink()
+
+
+def check_full_size():
+    """255 programs with the longest names start at each of 255 slots, which link forward."""
+    steps = [(b"H", 4000, 0)] * 255
+    names = [f"{i:03}" + "ş" * 126 for i in range(255)]
+    memory = with_checksum(
+        b"KILN\x01" + struct.pack(">BHB", 255, 1300, 255)
+        + b"".join(struct.pack(">cHHB", *step, i + 1) for i, step in enumerate(steps))
+        + b"\xff" + b"".join(name_field(name) + bytes([i]) for i, name in enumerate(names))
+    )
+    readings = [(minute, 4 if minute == 999_000 else 20) for minute in range(1_020_001)]
+    log = firing_record(names[0], steps, readings[:600]) * 1000
+    FILE.write_bytes(memory + log)
+    assert "Slots in use: 255 of 255" in succeed("list")
+    assert len(succeed("show", names[0]).splitlines()) == 256
+    assert "at most 255 programs" in kiln("add", "extra", "hold:4000").stderr
+    assert "need 256 step slots" in kiln("insert", names[0], 1, "hold:1").stderr
+    assert "need 20255 step slots" in kiln("replace", names[9], *["hold:1"] * 20_000).stderr
+
+    Path("long.csv").write_text("minute,celsius\n" + "".join(f"{m},{c}\n" for m, c in readings))
+    assert succeed("record", names[0], "2027-01-05", "long.csv") == "Recorded firing 1001.\n"
+    log += firing_record(names[0], steps, readings)
+    succeed("change", names[0], 1, "ramp:1300@1")
+    programs = {name: steps[i:] for i, name in enumerate(names)}
+    programs[names[0]][0] = (b"R", 1300, 1)
+    assert read_as_controller() == (programs, 255, log)
+    assert len(succeed("firings").splitlines()) == 1002
+    assert succeed("firing", 1001).endswith("Result: fell behind in step 250, at 16650:00\n")
+
+
+check_random_edits()
+check_full_size()
