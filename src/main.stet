@@ -5,7 +5,6 @@ import cli
 import io
 import system
 import time { Date }
-import unicode
 import ./edits { Edit }
 import ./firing_log { Firing, decode_log }
 import ./firing_views { NoFiring }
@@ -22,16 +21,16 @@ data Options { file: cli.File, command: Command }
 type Command =
   | new(NewOptions)                                // make an empty memory file
   | list                                           // list the programs
-  | show(name: Text)                               // show a program's steps, and who shares them
-  | add(name: Text, steps: Steps)                  // add a program
-  | replace(name: Text, steps: Steps)              // replace all of a program's steps
-  | remove(name: Text)                             // remove a program
-  | insert(name: Text, number: Int, step: Step)    // insert a step, which gets that number
-  | change(name: Text, number: Int, step: Step)    // change a step
-  | delete(name: Text, number: Int)                // delete a step
+  | show(name: Name)                               // show a program's steps, and who shares them
+  | add(name: Name, steps: Steps)                  // add a program
+  | replace(name: Name, steps: Steps)              // replace all of a program's steps
+  | remove(name: Name)                             // remove a program
+  | insert(name: Name, number: Int, step: Step)    // insert a step, which gets that number
+  | change(name: Name, number: Int, step: Step)    // change a step
+  | delete(name: Name, number: Int)                // delete a step
   | firings(MatchOptions)                          // list the firings, and how they went
   | firing(number: Int, MatchOptions)              // compare a firing with its steps
-  | record(name: Text, date: Date, csv: cli.File)  // log a firing, from columns minute,celsius
+  | record(name: Name, date: Date, csv: cli.File)  // log a firing, from columns minute,celsius
 
 data NewOptions {
   max_steps: SlotCount = 32,    // how many steps the controller holds
@@ -45,15 +44,6 @@ data MatchOptions {
 type Steps = List<Step> where it.size > 0
 
 Options is cli.Cli { file as "FILE", command as "COMMAND" }
-
-data BadName {}
-
-BadName is Shown {
-  fn text(self) -> Text { "a program's name must be 1 to 255 bytes of printable text" }
-}
-
-// Some keyboards send ş as one character and some as two, so typed names are normalized.
-fn name_of(typed: Str) -> Name { Name.of(unicode.nfc(typed)) else fail BadName {} }
 
 fn load(path: Path) -> MemoryFile { decode(io.read(path)) }
 
@@ -75,8 +65,7 @@ fn update<E>(path: Path, change: readonly fn([u8]) -> List<u8> fails E) -> Memor
   decode(updated)
 }
 
-fn save_edit(path: Path, typed_name: Str, request: Edit) -> Text {
-  name = name_of(typed_name)
+fn save_edit(path: Path, name: Name, request: Edit) -> Text {
   program_views.usage(update(path, contents => edited(contents, name, request)).memory)
 }
 
@@ -99,14 +88,14 @@ fn run(path: Path, command: Command) -> Output {
   text = match command {
     :new(options) => create(path, options)
     :list => program_views.list(load(path).memory)
-    :show(name) => program_views.show(load(path).memory, name_of(name))
+    :show(name) => program_views.show(load(path).memory, name)
     :add(name, new_steps) => save_edit(path, name, :add(new_steps))
     :replace(name, new_steps) => save_edit(path, name, :replace(new_steps))
     :remove(name) => save_edit(path, name, :remove)
     :insert(name, number, step) => save_edit(path, name, :insert(number, step))
     :change(name, number, step) => save_edit(path, name, :change(number, step))
     :delete(name, number) => save_edit(path, name, :delete(number))
-    :record(name, date, csv) => record(path, name_of(name), date, csv.path())
+    :record(name, date, csv) => record(path, name, date, csv.path())
     :firings(options) =>
       return view_log(path, (_, firings) => firing_views.list(firings, options.tolerance))
     :firing(number, options) => return view_log(path, (current, firings) => {
@@ -133,7 +122,6 @@ fn main() -> u8 {
       edits.BadEdit(reason) => report_error(refused, "{reason}")
       NoFiring(reason) => report_error(refused, "{reason}")
       memory.Unfit(reason) => report_error(refused, "refused: {reason}")
-      BadName(reason) => report_error(bad_input, "{reason}")
       BadReadings(reason) => report_error(bad_input, "{reason}")
       Unreadable(reason) => report_error(bad_input, "{options.file.text()}: {reason}")
       io.Error(reason) => report_error(bad_input, reason.unquoted())

@@ -112,8 +112,13 @@ test "a name is found however its accents were typed, and ı isn't i" with scena
     expect_failure(
       "k add '' hold:1",
       2,
-      "a program's name must be 1 to 255 bytes of printable text",
+      "NAME: must be 1 to 255 bytes of printable text (see --help)",
     )
+
+    _ = output_of("k add Is\u{327}ık hold:1")
+    _ = output_of("k record Işık 2027-01-05 slow.csv")
+    _ = output_of("k change Işık 1 hold:2")
+    expect saved_steps("Is\u{327}ık") == "hold:2"
   })
 }
 

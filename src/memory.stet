@@ -1,4 +1,5 @@
 // A set of named programs that the controller can hold and run.
+import unicode
 import ./slots { BadLink, Link, Slot, follow, has_no_repeats, runs, store }
 import ./steps { Celsius, Step }
 
@@ -53,6 +54,16 @@ pub Unfit is Shown {
       :never_finishes(name, :leaves_memory) => "\"{name}\" jumps to a step that isn't there"
     }
   }
+}
+
+// Returns a name as this memory spells it, since some keyboards send ş as one character and some as
+// two. A name that no program has is returned as it is.
+pub fn Memory.spelling_of(self, typed: Name) -> Name {
+  claim if @programs.has(typed) { result == typed }
+  claim unicode.nfc(result) == unicode.nfc(typed)
+
+  if @programs.has(typed) { return typed }
+  @programs.keys().first_where(name => unicode.nfc(name) == unicode.nfc(typed)) else typed
 }
 
 // Lays the programs out afresh, in as few slots as sharing their endings allows.

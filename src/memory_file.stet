@@ -28,21 +28,24 @@ pub Unreadable is Shown {
 }
 
 // Returns the file's new contents after an edit.
-pub fn edited(contents: [u8], name: Name, request: Edit) -> List<u8> {
+pub fn edited(contents: [u8], typed: Name, request: Edit) -> List<u8> {
   claim if succeeds {
-    decode(result).log == decode(contents).log
-      and decode(result).memory == apply(decode(contents).memory, name, request)
+    (before, after) = (decode(contents), decode(result))
+    after.log == before.log
+      and after.memory == apply(before.memory, before.memory.spelling_of(typed), request)
   }
 
   file = decode(contents)
+  name = file.memory.spelling_of(typed)
   encode(MemoryFile { memory: apply(file.memory, name, request), log: file.log })
 }
 
 // Returns the file's new contents after a firing of the program as it is now.
-pub fn with_firing(contents: [u8], date: Date, name: Name, readings: Readings) -> List<u8> {
+pub fn with_firing(contents: [u8], date: Date, typed: Name, readings: Readings) -> List<u8> {
   claim if succeeds { result.starts_with(contents) }
 
   memory = decode(contents).memory
+  name = memory.spelling_of(typed)
   steps = memory.programs.get(name) else fail BadEdit.no_program(name)
   contents + encode_firing(Firing { date, name, steps, readings })
 }

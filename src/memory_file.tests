@@ -40,6 +40,11 @@ test "an edit repacks forward jumps, repeated endings and unused slots, and keep
   expect edited(concat([untidy, "any log"]), "b", :remove) == concat([sample(), "any log"])
 }
 
+test "a program is found even if the file spells ş as two characters" {
+  expect edited(file_of("01 20 0514  00  01 0373cca7ff"), "ş", :remove)
+    == file_of("01 20 0514  00  00")
+}
+
 test "a file whose programs break the rules is refused" {
   expect decode(file_of("01 20 0514  02 4800010000 01 4800010000 00  01 016100")) fails :unfit(
     :never_finishes("a", :loops)

@@ -21,7 +21,8 @@ pub fn list(memory: Memory) -> Text {
   unicode.format_table(rows, [:left, :right, :right]) + usage(memory)
 }
 
-pub fn show(memory: Memory, name: Name) -> Text {
+pub fn show(memory: Memory, typed: Name) -> Text {
+  name = memory.spelling_of(typed)
   if not memory.programs.has(name) { fail BadEdit.no_program(name) }
 
   users = users_of_slots(memory)
