@@ -15,3 +15,16 @@ SPEC.md is a brief, so these were decided without the owner.
 5. An edit that's refused or interrupted leaves the file as it was, and no edit loses or alters the log.
 6. A firing is compared with the steps that it was meant to follow on the day, even if the program has changed since.
 7. If my firing fell behind, I'm told in which step and when. If it didn't, I'm not told that it did.
+
+## Other rules
+- Names differ by case, and ı isn't i. An accent matches whether it's typed as one character or two.
+- A memory holds at most 255 slots and 255 programs.
+- Every edit repacks the whole memory, so slot numbers may change, and slots that no program reaches are dropped.
+- An edit to a shared ending needs slots of its own, so even deleting a step can be refused when the memory is full.
+- A hold has no temperature of its own. It keeps the one before it, or the kiln's first reading if it comes first. So the same hold can be shared by programs that reach it at different temperatures.
+- Deleting a program's last remaining step leaves it empty, and it then finishes at once.
+- A firing's schedule starts from its reading at minute 0. A ramp's time is rounded up to a whole minute.
+- A reading at the minute where one step ends belongs to that step. Readings after the program's end aren't judged.
+- Behind means too cold while heating, or too hot while cooling, and ahead is the opposite. A hold has the direction of the last ramp that moved, or heating if there was none.
+- Firings are numbered in the log's order, counting only those that can be read.
+- Readings in a CSV file are whole minutes and whole degrees, in the columns `minute` and `celsius`, with commas between. They start at minute 0 and go forward.
