@@ -12,11 +12,13 @@ pub data Outcome {
 }
 
 spec fn is_too_cold(stage: Stage, reading: Reading, tolerance: Celsius) -> Bool {
-  stage.covers(reading.minute) and reading.celsius < stage.set_point(reading.minute) - tolerance
+  stage.start < reading.minute <= stage.end
+    and reading.celsius < stage.set_point(reading.minute) - tolerance
 }
 
 spec fn is_too_hot(stage: Stage, reading: Reading, tolerance: Celsius) -> Bool {
-  stage.covers(reading.minute) and reading.celsius > stage.set_point(reading.minute) + tolerance
+  stage.start < reading.minute <= stage.end
+    and reading.celsius > stage.set_point(reading.minute) + tolerance
 }
 
 // The outcome has every reading that was off by more than the tolerance, and no other.

@@ -15,6 +15,8 @@ pub data Stage {
 } where 0 <= start <= end
 
 pub fn Stage.target(self) -> Temperature {
+  claim if @step is :ramp(target, _) { result == target } else { result == @from }
+
   match @step {
     :ramp(target, _) => target
     :hold(_) => @from
