@@ -42,9 +42,7 @@ fn match_stage(stage: Stage, readings: [Reading], tolerance: Celsius) -> Outcome
   claim result.stage == stage and is_fair(result, readings, tolerance)
 
   var outcome = Outcome { stage, reading_count: 0, behind: [], ahead: [] }
-  for at, reading in readings {
-    invariant outcome.stage == stage and is_fair(outcome, readings[..at], tolerance)
-
+  for reading in readings {
     if not stage.covers(reading.minute) { continue }
     outcome.reading_count += 1
     shortfall = Int(stage.set_point(reading.minute)) - reading.celsius

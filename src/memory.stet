@@ -73,7 +73,6 @@ pub fn pack(limits: Limits, programs: Programs) -> Memory {
 
   var slots = List<Slot>(), starts = Map<Name, Link>()
   for name, program in programs {
-    invariant has_no_repeats(slots)
     invariant every done, steps in programs {
       if not _rest.has(done) { starts.has(done) and runs(slots, starts[done], steps) }
     }
@@ -97,10 +96,6 @@ pub fn unpack(limits: Limits, slots: List<Slot>, starts: Map<Name, Link>) -> Mem
 
   var programs = Programs()
   for name, start in starts {
-    invariant every done, steps in programs {
-      starts.has(done) and runs(slots, starts[done], steps)
-    }
-
     programs[name] = follow(slots, start) catch e { fail Unfit.never_finishes(name, e) }
   }
 

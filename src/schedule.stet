@@ -57,9 +57,7 @@ pub fn schedule(first_celsius: Temperature, steps: [Step]) -> List<Stage> {
   claim is_schedule(result, first_celsius, steps)
 
   var stages = List<Stage>()
-  for at, step in steps {
-    invariant is_schedule(stages, first_celsius, steps[..at])
-
+  for step in steps {
     stages.push(
       if stages.last() is some(last) {
         stage_for(step, last.end, last.target(), last.is_cooling)

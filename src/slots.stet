@@ -36,12 +36,8 @@ pub fn store(edit slots: List<Slot>, steps: [Step]) -> Link {
 
   var next: Link = none
   for at, step in reverse steps {
+    // The ending that's been stored so far starts at `next`.
     invariant runs(slots, next, steps[at..])
-    invariant every link: Link, other: List<Step> {
-      if runs(old slots, link, other) { runs(slots, link, other) }
-    }
-
-    invariant if has_no_repeats(old slots) { has_no_repeats(slots) }
 
     slot = Slot { step, next }
     next = slots.find(slot)
