@@ -49,7 +49,8 @@ The controller appends each firing to the file. `record` does the same from a CS
 **Proved,** of the programs and slots between reading the file and writing it:
 - An edit that's accepted does just what was asked to its own program. No other program changes, appears or disappears.
 - In any memory that's packed or accepted from a file, each program's slots run exactly its steps and then stop, and the step and temperature limits are kept.
-- Packing stores no ending twice.
+- Packing stores no ending twice, and no slot that no program uses. No other layout of the same programs is smaller.
+- An edit is accepted if it names a program and a step that it can apply to, and there's any layout of the outcome within the limits.
 
 **Proved,** of a firing that has been read from the log:
 - Each step takes over where the one before ended, and lasts as long as its rate or its hold says. A ramp's set point stays within a degree of a straight line, and arrives on time.
@@ -59,7 +60,6 @@ The controller appends each firing to the file. `record` does the same from a CS
 
 **Only tested:**
 - That the bytes are as FORMAT.md says, by hand-written files and a second reader, and that damage is noticed.
-- That a valid edit which fits is never refused.
 - That the log is read correctly, and a firing is recorded with its program's steps.
 - That a crash, a full disk or two people at once leave a whole file, and lose no edit that was reported as saved.
 - The command line, and the printed reports, including which reading they call the first and the worst.

@@ -37,6 +37,14 @@ spec fn is_as_asked(request: Edit, before: List<Step>?, after: List<Step>?) -> B
   }
 }
 
+spec fn is_outcome(before: Memory, name: Name, request: Edit, after: Memory) -> Bool {
+  after.limits == before.limits
+    and is_as_asked(request, before.programs.get(name), after.programs.get(name))
+    and every other: Name {
+      other == name or after.programs.get(other) == before.programs.get(other)
+    }
+}
+
 pub fn apply(memory: Memory, name: Name, request: Edit) -> Memory {
   // Nobody else's program changes, appears or disappears.
   claim if succeeds {
@@ -51,6 +59,11 @@ pub fn apply(memory: Memory, name: Name, request: Edit) -> Memory {
 
   claim if succeeds { result.limits == memory.limits }
 
+  // It's accepted if the controller could hold the outcome, in any layout.
+  claim every wanted: Memory {
+    if is_outcome(memory, name, request, wanted) { succeeds }
+  }
+
   var programs = copy memory.programs
   if revised(name, programs.get(name), request) is some(steps) {
     programs[name] = steps
@@ -63,6 +76,9 @@ pub fn apply(memory: Memory, name: Name, request: Edit) -> Memory {
 
 fn revised(name: Name, before: List<Step>?, request: Edit) -> List<Step>? {
   claim if succeeds { is_as_asked(request, before, result) }
+  claim every after: List<Step>? {
+    if is_as_asked(request, before, after) { succeeds and result == after }
+  }
 
   var steps = before else {
     :add(new_steps) = request else fail BadEdit.no_program(name)

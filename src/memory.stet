@@ -1,6 +1,9 @@
 // A set of named programs that the controller can hold and run.
 import unicode
-import ./slots { BadLink, Link, Slot, follow, has_no_repeats, runs, store }
+import ./slots {
+  BadLink, Link, Slot, follow, has_no_repeats, has_twin, holds_ending_of, needed_slot_has_twin,
+  runs, store, twins_need_as_many_slots,
+}
 import ./steps { Celsius, Step }
 
 // The file has one byte for each of these counts.
@@ -66,10 +69,26 @@ pub fn Memory.spelling_of(self, typed: Name) -> Name {
   @programs.keys().first_where(name => unicode.nfc(name) == unicode.nfc(typed)) else typed
 }
 
+spec fn wastes_no_slot(slots: [Slot], programs: Programs) -> Bool {
+  every at in 0..slots.size {
+    any _, program in programs { holds_ending_of(slots, at, program) }
+  }
+}
+
 // Lays the programs out afresh, in as few slots as sharing their endings allows.
 pub fn pack(limits: Limits, programs: Programs) -> Memory {
   claim if succeeds { result.limits == limits and result.programs == programs }
-  claim if succeeds { has_no_repeats(result.slots) }
+  claim if succeeds {
+    has_no_repeats(result.slots) and wastes_no_slot(result.slots, programs)
+  }
+
+  // If there's any way to lay these programs out within the limits, they're accepted, and they take
+  // no more slots than that way does.
+  claim every other: Memory {
+    if other.limits == limits and other.programs == programs {
+      succeeds and result.slots.size <= other.slots.size
+    }
+  }
 
   var slots = List<Slot>(), starts = Map<Name, Link>()
   for name, program in programs {
@@ -77,11 +96,34 @@ pub fn pack(limits: Limits, programs: Programs) -> Memory {
       if not _rest.has(done) { starts.has(done) and runs(slots, starts[done], steps) }
     }
 
+    invariant wastes_no_slot(slots, programs)
+
     starts[name] = store(edit slots, program)
+  }
+
+  prove every other: Memory {
+    if other.programs == programs { slots.size <= other.slots.size }
+  } by {
+    no_layout_is_smaller(slots, programs, other)
   }
 
   check_limits(limits, programs, slots.size)
   Memory { limits, programs, slots, starts }
+}
+
+proof fn no_layout_is_smaller(slots: List<Slot>, programs: Programs, other: Memory) {
+  require has_no_repeats(slots), wastes_no_slot(slots, programs), other.programs == programs
+  claim slots.size <= other.slots.size
+
+  prove every at in 0..slots.size {
+    every name, program in programs {
+      if holds_ending_of(slots, at, program) { has_twin(slots, at, other.slots) }
+    }
+  } by {
+    needed_slot_has_twin(slots, at, other.slots, other.starts[name], program)
+  }
+
+  twins_need_as_many_slots(slots, other.slots)
 }
 
 // Finds the programs in slots that were read from a file, whatever wrote it.

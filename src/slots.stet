@@ -2,6 +2,8 @@
 // the same way can jump into the same slots.
 import ./steps { Step }
 
+part proofs/slots
+
 // The position of a slot, or none for the end of a program.
 pub type Link = Size?
 
@@ -24,6 +26,11 @@ pub spec fn has_no_repeats(slots: [Slot]) -> Bool {
   }
 }
 
+// Whether the slot at `at` begins one of the endings of `steps`, or the whole of it.
+pub spec fn holds_ending_of(slots: [Slot], at: Int, steps: [Step]) -> Bool {
+  0 <= at < slots.size and any from in 0..steps.size { runs(slots, at, steps[from..]) }
+}
+
 // Stores a program and returns where it starts. It's stored from its last step to its first, so a
 // slot is reused only if its step and all that follows it are the same.
 pub fn store(edit slots: List<Slot>, steps: [Step]) -> Link {
@@ -34,10 +41,15 @@ pub fn store(edit slots: List<Slot>, steps: [Step]) -> Link {
 
   claim if has_no_repeats(old slots) { has_no_repeats(slots) }
 
+  // It adds no slot that the program doesn't need.
+  claim (old slots).size <= slots.size
+  claim every at in (old slots).size..slots.size { holds_ending_of(slots, at, steps) }
+
   var next: Link = none
   for at, step in reverse steps {
     // The ending that's been stored so far starts at `next`.
     invariant runs(slots, next, steps[at..])
+    invariant every added in (old slots).size..slots.size { holds_ending_of(slots, added, steps) }
 
     slot = Slot { step, next }
     next = slots.find(slot)
@@ -50,18 +62,11 @@ pub fn store(edit slots: List<Slot>, steps: [Step]) -> Link {
 
       next = slots.size
       slots.push(slot)
+      prove runs(slots, slots.size - 1, steps[at..])
     }
   }
 
   next
-}
-
-proof fn adding_keeps_program(slots: [Slot], slot: Slot, link: Link, steps: [Step]) {
-  claim if runs(slots, link, steps) { runs(slots + [slot], link, steps) }
-
-  if link is some(at) and runs(slots, link, steps) {
-    adding_keeps_program(slots, slot, slots[at].next, steps[1..])
-  }
 }
 
 // Where no slot is repeated, no ending is stored in two places.
