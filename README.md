@@ -49,8 +49,10 @@ The controller appends each firing to the file. `record` does the same from a CS
 **Proved,** of the programs and slots between reading the file and writing it:
 - An edit that's accepted does just what was asked to its own program. No other program changes, appears or disappears.
 - In any memory that's packed or accepted from a file, each program's slots run exactly its steps and then stop, and the step and temperature limits are kept.
+- Slots that keep those rules are never refused, as looping or otherwise.
 - Packing stores no ending twice, and no slot that no program uses. No other layout of the same programs is smaller.
 - An edit is accepted if it names a program and a step that it can apply to, and there's any layout of the outcome within the limits.
+- A program is found however its accents were typed, and only if the names are the same once Unicode has normalized them.
 
 **Proved,** of a firing that has been read from the log:
 - Each step takes over where the one before ended, and lasts as long as its rate or its hold says. A ramp's set point stays within a degree of a straight line, and arrives on time.

@@ -1,8 +1,10 @@
 // These tests run the real main on a simulated machine.
+import codec
 import server/scenarios {
   CommandResult, check_all_or_nothing, check_concurrent, read_file_bytes, run_command,
   start_command, write_file,
 }
+import ./fields { put_checksum }
 
 // Çini keeps up to 600 °C, lags on its way to 900 °C, and then cools too slowly.
 const slow_firing = """
@@ -148,6 +150,22 @@ test "a file that's missing, foreign or in the way is left alone" with scenarios
 
     write_file("k", "a shopping list")
     expect_failure("k add a hold:1", 2, "k: this isn't a kiln memory file")
+  })
+}
+
+test "a file that can't be trusted is refused with the reason, and is left alone" with scenarios {
+  (hex, reason) = each(
+    ("012005140148000100000001016100", `can't be run: "a" loops, and would never finish`),
+    ("012005140148000100000101016100", `can't be run: "a" jumps to a step that isn't there`),
+    ("01200514015202580000ff01016100", "are damaged or cut short"),
+  )
+  with_kiln(() => {
+    var contents = concat(["KILN", codec.from_hex(hex) else panic("bad hex")])
+    put_checksum(edit contents)
+    write_file("k", contents)
+    for command in ["list", "remove a", "record a 2027-01-05 slow.csv"] {
+      expect_failure("k {command}", 2, "k: the file's programs {reason}")
+    }
   })
 }
 

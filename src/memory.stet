@@ -28,6 +28,8 @@ pub type Memory {
   claim every name, program in @programs {
     @starts.has(name) and runs(@slots, @starts[name], program)
   }
+  // It has no program but those.
+  claim every name, _ in @starts { @programs.has(name) }
   claim @slots.size <= @limits.max_steps and @programs.size <= max_programs
   claim stay_at_or_below(@programs, @limits.max_celsius)
 
@@ -64,6 +66,9 @@ pub Unfit is Shown {
 pub fn Memory.spelling_of(self, typed: Name) -> Name {
   claim if @programs.has(typed) { result == typed }
   claim unicode.nfc(result) == unicode.nfc(typed)
+  claim every name, _ in @programs {
+    if unicode.nfc(name) == unicode.nfc(typed) { @programs.has(result) }
+  }
 
   if @programs.has(typed) { return typed }
   @programs.keys().first_where(name => unicode.nfc(name) == unicode.nfc(typed)) else typed
@@ -136,9 +141,32 @@ pub fn unpack(limits: Limits, slots: List<Slot>, starts: Map<Name, Link>) -> Mem
     every name: Name { result.programs.has(name) == starts.has(name) }
   }
 
+  // Slots that keep the rules are accepted.
+  claim every memory: Memory {
+    if memory.limits == limits and memory.slots == slots and memory.starts == starts {
+      succeeds and result == memory
+    }
+  }
+
   var programs = Programs()
   for name, start in starts {
+    invariant every other: Name {
+      programs.has(other) == (starts.has(other) and not _rest.has(other))
+    }
+
+    invariant every memory: Memory {
+      if memory.slots == slots and memory.starts == starts {
+        every done, steps in programs { memory.programs.get(done) == steps }
+      }
+    }
+
     programs[name] = follow(slots, start) catch e { fail Unfit.never_finishes(name, e) }
+  }
+
+  prove every memory: Memory {
+    if memory.slots == slots and memory.starts == starts { programs == memory.programs }
+  } by {
+    prove every name: Name { programs.get(name) == memory.programs.get(name) }
   }
 
   check_limits(limits, programs, slots.size)

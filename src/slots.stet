@@ -80,12 +80,26 @@ pub fn follow(slots: [Slot], start: Link) -> List<Step> {
   claim terminates
   claim if succeeds { runs(slots, start, result) }
 
+  // A program that finishes is never taken for one that loops.
+  claim every steps: List<Step> {
+    if runs(slots, start, steps) { succeeds and result == steps }
+  }
+
   // A program with more steps than there are slots has come to some slot twice.
+  prove every steps: List<Step> {
+    if runs(slots, start, steps) { steps.size <= slots.size }
+  } by {
+    each_step_has_own_slot(slots, start, steps)
+  }
+
   follow_at_most(slots.size, slots, start)
 }
 
 fn follow_at_most(limit: Size, slots: [Slot], link: Link) -> List<Step> {
   claim if succeeds { runs(slots, link, result) }
+  claim every steps: List<Step> {
+    if runs(slots, link, steps) and steps.size <= limit { succeeds and result == steps }
+  }
 
   at = link else return []
   slot = slots.get(at) else fail BadLink.leaves_memory

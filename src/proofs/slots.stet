@@ -101,3 +101,27 @@ pub proof fn twins_need_as_many_slots(slots: [Slot], other: [Slot]) {
 
   pigeonhole_in_range(range_list(0, slots.size), at => twin_of(slots, at, other), 0, other.size)
 }
+
+spec fn slot_after(slots: [Slot], start: Link, count: Int) -> Int {
+  link_after(slots, start, count) else -1
+}
+
+proof fn each_step_has_own_slot(slots: [Slot], start: Link, steps: [Step]) {
+  require runs(slots, start, steps)
+  claim steps.size <= slots.size
+
+  prove every i in 0..steps.size {
+    0 <= slot_after(slots, start, i) < slots.size
+      and runs(slots, slot_after(slots, start, i), steps[i..])
+  } by {
+    runs_each_ending(slots, start, steps, i)
+  }
+
+  prove every i in 0..steps.size, j in 0..steps.size {
+    if slot_after(slots, start, i) == slot_after(slots, start, j) { i == j }
+  } by {
+    runs_one_program(slots, slot_after(slots, start, i), steps[i..], steps[j..])
+  }
+
+  pigeonhole_in_range(range_list(0, steps.size), i => slot_after(slots, start, i), 0, slots.size)
+}
