@@ -57,6 +57,7 @@ The controller appends each firing to the file. `record` does the same from a CS
 **Proved,** of a firing that has been read from the log:
 - Each step takes over where the one before ended, and lasts as long as its rate or its hold says. A ramp's set point stays within a degree of a straight line, and arrives on time.
 - A reading counts as behind or ahead exactly when it's further than the tolerance from its step's set point.
+- Each reading after minute 0, up to the program's end, belongs to exactly one step, and is counted there.
 
 **Checked on every edit:** the new bytes read back as the edited programs and the same log, or nothing is saved.
 

@@ -1,6 +1,6 @@
 // Matches a firing's readings against the steps that it was meant to follow.
 import ./firing_log { Firing, Reading }
-import ./schedule { Stage, is_schedule, schedule }
+import ./schedule { Stage, is_schedule, schedule, stages_are_in_order, stages_leave_no_gap }
 import ./steps { Celsius }
 
 // How the kiln did during one step.
@@ -11,22 +11,26 @@ pub data Outcome {
   ahead: List<Reading>,   // the other way around
 }
 
-spec fn is_too_cold(stage: Stage, reading: Reading, tolerance: Celsius) -> Bool {
+pub spec fn is_during(stage: Stage, reading: Reading) -> Bool {
   stage.start < reading.minute <= stage.end
-    and reading.celsius < stage.set_point(reading.minute) - tolerance
+}
+
+spec fn is_too_cold(stage: Stage, reading: Reading, tolerance: Celsius) -> Bool {
+  is_during(stage, reading) and reading.celsius < stage.set_point(reading.minute) - tolerance
 }
 
 spec fn is_too_hot(stage: Stage, reading: Reading, tolerance: Celsius) -> Bool {
-  stage.start < reading.minute <= stage.end
-    and reading.celsius > stage.set_point(reading.minute) + tolerance
+  is_during(stage, reading) and reading.celsius > stage.set_point(reading.minute) + tolerance
 }
 
-// The outcome has every reading that was off by more than the tolerance, and no other.
-spec fn is_fair(outcome: Outcome, readings: [Reading], tolerance: Celsius) -> Bool {
+// The outcome has every reading that was off by more than the tolerance, and no other. It counts
+// all that were taken during its step.
+pub spec fn is_fair(outcome: Outcome, readings: [Reading], tolerance: Celsius) -> Bool {
   cold = readings.filter(reading => is_too_cold(outcome.stage, reading, tolerance))
   hot = readings.filter(reading => is_too_hot(outcome.stage, reading, tolerance))
   (outcome.behind, outcome.ahead)
-    == if outcome.stage.is_cooling { (hot, cold) } else { (cold, hot) }
+      == if outcome.stage.is_cooling { (hot, cold) } else { (cold, hot) }
+    and outcome.reading_count == readings.count(reading => is_during(outcome.stage, reading))
 }
 
 // Returns an outcome for each of the firing's steps.
@@ -34,7 +38,20 @@ pub fn match_firing(firing: Firing, tolerance: Celsius) -> List<Outcome> {
   claim is_schedule(result.map(outcome => outcome.stage), firing.readings[0].celsius, firing.steps)
   claim every outcome in result { is_fair(outcome, firing.readings, tolerance) }
 
+  // No reading slips between two steps, or is judged against two.
+  claim every reading in firing.readings {
+    if result.last() is some(last) and 0 < reading.minute <= last.stage.end {
+      any outcome in result { is_during(outcome.stage, reading) }
+    }
+  }
+
+  claim every reading in firing.readings, a in 0..result.size, b in 0..a {
+    not (is_during(result[a].stage, reading) and is_during(result[b].stage, reading))
+  }
+
   stages = schedule(firing.readings[0].celsius, firing.steps)
+  proof stages_are_in_order(stages, firing.readings[0].celsius, firing.steps)
+  proof stages_leave_no_gap(stages, firing.readings[0].celsius, firing.steps)
   stages.map(stage => match_stage(stage, firing.readings, tolerance))
 }
 

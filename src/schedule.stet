@@ -53,6 +53,20 @@ pub spec fn is_schedule(stages: [Stage], first_celsius: Temperature, steps: [Ste
   }
 }
 
+pub proof fn stages_are_in_order(stages: [Stage], first_celsius: Temperature, steps: [Step]) {
+  require is_schedule(stages, first_celsius, steps)
+  claim every later in 0..stages.size, earlier in 0..later {
+    stages[earlier].end <= stages[later].start
+  }
+}
+
+pub proof fn stages_leave_no_gap(stages: [Stage], first_celsius: Temperature, steps: [Step]) {
+  require is_schedule(stages, first_celsius, steps)
+  claim every last in stages, minute in 1..last.end + 1 {
+    any stage in stages { stage.start < minute <= stage.end }
+  }
+}
+
 pub fn schedule(first_celsius: Temperature, steps: [Step]) -> List<Stage> {
   claim is_schedule(result, first_celsius, steps)
 
