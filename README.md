@@ -58,6 +58,7 @@ The controller appends each firing to the file. `record` does the same from a CS
 - Each step takes over where the one before ended, and lasts as long as its rate or its hold says. A ramp's set point stays within a degree of a straight line, and arrives on time.
 - A reading counts as behind or ahead exactly when it's further than the tolerance from its step's set point.
 - Each reading after minute 0, up to the program's end, belongs to exactly one step, and is counted there.
+- The result says "fell behind" exactly when some reading was behind, with the step and time of the earliest. If none was, the same goes for "ran ahead". It says "on track" only if some reading was judged and none was off.
 
 **Checked on every edit:** the new bytes read back as the edited programs and the same log, or nothing is saved.
 
@@ -65,4 +66,4 @@ The controller appends each firing to the file. `record` does the same from a CS
 - That the bytes are as FORMAT.md says, by hand-written files and a second reader, and that damage is noticed.
 - That the log is read correctly, and a firing is recorded with its program's steps.
 - That a crash, a full disk or two people at once leave a whole file, and lose no edit that was reported as saved.
-- The command line, and the printed reports, including which reading they call the first and the worst.
+- The command line, and the printed reports, including which reading they call the worst.

@@ -5,6 +5,7 @@ import ./matching { Outcome, match_firing }
 import ./memory { Memory }
 import ./schedule { Stage }
 import ./steps { Celsius }
+import ./verdicts { verdict }
 
 pub data NoFiring { number: Int, firing_count: Size }
 
@@ -16,18 +17,37 @@ pub NoFiring is Shown {
 
 pub fn list(firings: [Firing], tolerance: Celsius) -> Text {
   if firings.is_empty() { return "There are no firings.\n" }
+  unicode.format_table(list_rows(firings, tolerance), [:right])
+}
+
+fn list_rows(firings: [Firing], tolerance: Celsius) -> List<List<Text>> {
+  // Each firing has a row, with its own number and its own result.
+  claim result.size == firings.size + 1
+  claim every index, firing in firings {
+    result[index + 1] is [number, _, _, told]
+      and number == "{index + 1}"
+      and told == summary(firing, match_firing(firing, tolerance))
+  }
 
   var rows: List<List<Text>> = [["Firing", "Date", "Program", "Result"]]
   for index, firing in firings {
-    result = summary(firing, match_firing(firing, tolerance))
-    rows.push(["{index + 1}", "{firing.date}", firing.name, result])
+    told = summary(firing, match_firing(firing, tolerance))
+    rows.push(["{index + 1}", "{firing.date}", firing.name, told])
   }
 
-  unicode.format_table(rows, [:right])
+  rows
 }
 
 // Firings are numbered from 1.
 pub fn show(memory: Memory, firings: [Firing], number: Int, tolerance: Celsius) -> Text {
+  claim succeeds == (1 <= number <= firings.size)
+
+  // The result depends on the firing's own steps, and not on the programs as they are now.
+  claim if succeeds {
+    asked_for = firings[number - 1]
+    result.ends_with("Result: {summary(asked_for, match_firing(asked_for, tolerance))}\n")
+  }
+
   if not (1 <= number <= firings.size) { fail NoFiring { number, firing_count: firings.size } }
   firing = firings[number - 1]
   outcomes = match_firing(firing, tolerance)
@@ -84,23 +104,45 @@ fn excess(stage: Stage, reading: Reading) -> Int {
 }
 
 fn summary(firing: Firing, outcomes: [Outcome]) -> Text {
-  verdict = if outcomes.find_where(outcome => not outcome.behind.is_empty()) is some(at) {
-    "fell behind in step {at + 1}, at {clock(outcomes[at].behind[0].minute)}"
-  } else if outcomes.find_where(outcome => not outcome.ahead.is_empty()) is some(at) {
-    "ran ahead in step {at + 1}, at {clock(outcomes[at].ahead[0].minute)}"
-  } else if outcomes.any(outcome => outcome.reading_count > 0) {
-    "on track at every reading"
+  claim if verdict(outcomes) is :off(:behind, number, minute) {
+    result == "fell behind in step {number}, at {clock(minute)}{early_stop(firing, outcomes)}"
   } else {
-    "no readings to compare"
+    not result.starts_with("fell behind")
   }
+
+  claim if verdict(outcomes) is :off(:ahead, number, minute) {
+    result == "ran ahead in step {number}, at {clock(minute)}{early_stop(firing, outcomes)}"
+  }
+
+  claim result.starts_with("on track") == (verdict(outcomes) is :on_track)
+
+  words = match verdict(outcomes) {
+    :off(:behind, number, minute) => "fell behind in step {number}, at {clock(minute)}"
+    :off(:ahead, number, minute) => "ran ahead in step {number}, at {clock(minute)}"
+    :on_track => "on track at every reading"
+    :nothing_to_compare => "no readings to compare"
+  }
+
+  words + early_stop(firing, outcomes)
+}
+
+// What to add to the verdict if the readings stop before the program ends.
+fn early_stop(firing: Firing, outcomes: [Outcome]) -> Text {
+  claim result.is_empty() or result.starts_with("; ")
 
   last_minute = firing.readings[firing.readings.size - 1].minute
   if outcomes.last() is some(last) and last_minute < last.stage.end {
-    return "{verdict}; the readings stop at {clock(last_minute)} of {clock(last.stage.end)}"
+    return "; the readings stop at {clock(last_minute)} of {clock(last.stage.end)}"
   }
 
-  verdict
+  ""
 }
 
 // Hours and minutes since the firing began.
-fn clock(minutes: Int) -> Text { "{minutes / 60}:{(minutes % 60).zero_pad(2)}" }
+fn clock(minutes: Int) -> Text {
+  claim every hours: Size, past: Size {
+    if past < 60 and 60 * hours + past == minutes { result == "{hours}:{past.zero_pad(2)}" }
+  }
+
+  "{minutes / 60}:{(minutes % 60).zero_pad(2)}"
+}

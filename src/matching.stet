@@ -15,11 +15,11 @@ pub spec fn is_during(stage: Stage, reading: Reading) -> Bool {
   stage.start < reading.minute <= stage.end
 }
 
-spec fn is_too_cold(stage: Stage, reading: Reading, tolerance: Celsius) -> Bool {
+pub spec fn is_too_cold(stage: Stage, reading: Reading, tolerance: Celsius) -> Bool {
   is_during(stage, reading) and reading.celsius < stage.set_point(reading.minute) - tolerance
 }
 
-spec fn is_too_hot(stage: Stage, reading: Reading, tolerance: Celsius) -> Bool {
+pub spec fn is_too_hot(stage: Stage, reading: Reading, tolerance: Celsius) -> Bool {
   is_during(stage, reading) and reading.celsius > stage.set_point(reading.minute) + tolerance
 }
 

@@ -1,0 +1,97 @@
+// What a potter is told about a firing, once its readings have been matched against its steps.
+import ./firing_log { Firing, Reading, Readings }
+import ./matching { Outcome, is_during, is_fair, is_too_cold, is_too_hot, match_firing }
+import ./schedule { Stage, Temperature, is_schedule, schedule, stages_are_in_order }
+import ./steps { Celsius }
+
+part proofs/verdicts
+
+pub type Direction = behind | ahead
+
+// Steps are numbered from 1.
+pub type Verdict = off(Direction, number: Int, minute: u32) | on_track | nothing_to_compare
+
+spec fn is_off(direction: Direction, stage: Stage, reading: Reading, tolerance: Celsius) -> Bool {
+  match (direction, stage.is_cooling) {
+    (:behind, false) | (:ahead, true) => is_too_cold(stage, reading, tolerance)
+    (:behind, true) | (:ahead, false) => is_too_hot(stage, reading, tolerance)
+  }
+}
+
+spec fn was_ever_off(
+  direction: Direction,
+  stages: [Stage],
+  readings: [Reading],
+  tolerance: Celsius,
+) -> Bool {
+  any stage in stages, reading in readings { is_off(direction, stage, reading, tolerance) }
+}
+
+// Whether a reading in this step and at this minute was off, and no earlier one was in any step.
+spec fn was_first_off(
+  direction: Direction,
+  number: Int,
+  minute: u32,
+  stages: [Stage],
+  readings: [Reading],
+  tolerance: Celsius,
+) -> Bool {
+  1 <= number <= stages.size
+    and (any reading in readings {
+      reading.minute == minute and is_off(direction, stages[number - 1], reading, tolerance)
+    })
+    and every stage in stages, reading in readings {
+      if is_off(direction, stage, reading, tolerance) { minute <= reading.minute }
+    }
+}
+
+spec fn is_true(
+  verdict: Verdict,
+  stages: [Stage],
+  readings: [Reading],
+  tolerance: Celsius,
+) -> Bool {
+  was_behind = was_ever_off(:behind, stages, readings, tolerance)
+  was_ahead = was_ever_off(:ahead, stages, readings, tolerance)
+  was_read = any stage in stages, reading in readings { is_during(stage, reading) }
+  match verdict {
+    :off(direction, number, minute) => (direction is :behind) == was_behind
+      and was_first_off(direction, number, minute, stages, readings, tolerance)
+    :on_track => was_read and not was_behind and not was_ahead
+    :nothing_to_compare => not was_read
+  }
+}
+
+// A firing is said to have fallen behind exactly when it did. The step and the time are those of
+// the earliest reading that was behind. If none was, the same goes for running ahead.
+pub proof fn verdict_is_true(firing: Firing, tolerance: Celsius) {
+  claim is_true(
+    verdict(match_firing(firing, tolerance)),
+    schedule(firing.readings[0].celsius, firing.steps),
+    firing.readings,
+    tolerance,
+  )
+
+  stages = schedule(firing.readings[0].celsius, firing.steps)
+  outcomes = match_firing(firing, tolerance)
+  first_off_is_earliest(:behind, outcomes, stages, firing, tolerance)
+  first_off_is_earliest(:ahead, outcomes, stages, firing, tolerance)
+}
+
+pub fn verdict(outcomes: [Outcome]) -> Verdict {
+  first_off(:behind, outcomes) else first_off(:ahead, outcomes) else {
+    if outcomes.any(outcome => outcome.reading_count > 0) { :on_track } else { :nothing_to_compare }
+  }
+}
+
+fn first_off(direction: Direction, outcomes: [Outcome]) -> Verdict? {
+  at = try outcomes.find_where(outcome => not readings_off(direction, outcome).is_empty())
+  :off(direction, at + 1, readings_off(direction, outcomes[at])[0].minute)
+}
+
+fn readings_off(direction: Direction, outcome: Outcome) -> [Reading] {
+  match direction {
+    :behind => outcome.behind
+    :ahead => outcome.ahead
+  }
+}
