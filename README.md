@@ -59,6 +59,7 @@ The controller appends each firing to the file. `record` does the same from a CS
 - A reading counts as behind or ahead exactly when it's further than the tolerance from its step's set point.
 - Each reading after minute 0, up to the program's end, belongs to exactly one step, and is counted there.
 - The result says "fell behind" exactly when some reading was behind, with the step and time of the earliest. If none was, the same goes for "ran ahead". It says "on track" only if some reading was judged and none was off.
+- For each step, the figures for being behind or ahead are right: how many readings, the first, the last, and the one furthest from its set point and by how much.
 
 **Checked on every edit:** the new bytes read back as the edited programs and the same log, or nothing is saved.
 
@@ -66,4 +67,4 @@ The controller appends each firing to the file. `record` does the same from a CS
 - That the bytes are as FORMAT.md says, by hand-written files and a second reader, and that damage is noticed.
 - That the log is read correctly, and a firing is recorded with its program's steps.
 - That a crash, a full disk or two people at once leave a whole file, and lose no edit that was reported as saved.
-- The command line, and the printed reports, including which reading they call the worst.
+- The command line, and how the tables are laid out, including the wording of each step's row.

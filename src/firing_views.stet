@@ -1,11 +1,10 @@
 // What the command prints about recorded firings.
 import unicode
-import ./firing_log { Firing, Reading }
+import ./firing_log { Firing }
 import ./matching { Outcome, match_firing }
 import ./memory { Memory }
-import ./schedule { Stage }
 import ./steps { Celsius }
-import ./verdicts { verdict }
+import ./verdicts { Direction, drift, verdict }
 
 pub data NoFiring { number: Int, firing_count: Size }
 
@@ -83,24 +82,20 @@ fn findings(outcome: Outcome) -> List<Text> {
   if stage.start == stage.end { return ["takes no time"] }
   if outcome.reading_count == 0 { return ["no readings"] }
 
-  lines = drift("behind", outcome.behind, outcome) + drift("ahead", outcome.ahead, outcome)
+  lines = drift_lines(:behind, outcome) + drift_lines(:ahead, outcome)
   if lines.is_empty() { ["on track"] } else { lines }
 }
 
 // Describes the readings that were off in one direction, if there were any.
-fn drift(direction: Str, off: [Reading], outcome: Outcome) -> List<Text> {
-  worst = off.max_by(reading => excess(outcome.stage, reading).abs()) else return []
-  (first, last) = (clock(off[0].minute), clock(off[off.size - 1].minute))
-  times = if off.size == 1 { first } else { "{first} to {last}" }
-  degrees = excess(outcome.stage, worst)
+fn drift_lines(direction: Direction, outcome: Outcome) -> List<Text> {
+  off = drift(direction, outcome) else return []
+  (first, last) = (clock(off.first_minute), clock(off.last_minute))
+  times = if off.count == 1 { first } else { "{first} to {last}" }
+  feel = if off.worst_excess > 0 { "hot" } else { "cold" }
   [
-    "{direction} at {off.size} of {outcome.reading_count.with_noun("reading")} ({times})",
-    "  at worst {degrees.abs()} °C too {if degrees > 0 { "hot" } else { "cold" }}, at {clock(worst.minute)}",
+    "{direction.name} at {off.count} of {outcome.reading_count.with_noun("reading")} ({times})",
+    "  at worst {off.worst_excess.abs()} °C too {feel}, at {clock(off.worst_minute)}",
   ]
-}
-
-fn excess(stage: Stage, reading: Reading) -> Int {
-  Int(reading.celsius) - stage.set_point(reading.minute)
 }
 
 fn summary(firing: Firing, outcomes: [Outcome]) -> Text {

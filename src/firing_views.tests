@@ -1,4 +1,5 @@
 import time { Date }
+import ./firing_log { Reading }
 import ./memory { Limits, Programs, pack }
 
 // From 20 °C, this reaches 120 °C at 1:00 and holds until 1:30.
@@ -45,6 +46,54 @@ test "a step may be both behind and ahead, or have nothing to judge" {
     Result: fell behind in step 1, at 0:30; the readings stop at 0:48 of 1:30
 
     """
+}
+
+test "the worst reading is the furthest from its own set point, and the earliest if two tie" {
+  // These are 20 °C short, 30, 30, 16 and 0. The coldest of them isn't the worst.
+  firing = firing_of([(0, 20), (6, 10), (30, 40), (36, 50), (48, 84), (60, 120), (61, 136)])
+  outcomes = match_firing(firing, 15)
+  expect findings(outcomes[0])
+    == ["behind at 4 of 5 readings (0:06 to 0:48)", "  at worst 30 °C too cold, at 0:30"]
+  expect findings(outcomes[2])
+    == ["ahead at 1 of 1 reading (1:01)", "  at worst 16 °C too hot, at 1:01"]
+}
+
+// How a reading differs from its set point. The tolerance is 15 °C.
+table Miss | degrees: i16 {
+  missing  | 0
+  cold     | -16
+  cool     | -15
+  warm     | 15
+  hot      | 16
+}
+
+test "each step's row agrees with its readings and with the result" (errors: [Miss; 5]) {
+  set_points: List<(u32, i16)> = [(6, 30), (60, 120), (61, 120), (90, 120), (91, 120)]
+  var pairs: List<(u32, i16)> = [(0, 20)]
+  for at, (minute, celsius) in set_points {
+    if errors[at] != :missing { pairs.push((minute, celsius + errors[at].degrees)) }
+  }
+
+  empty = pack(Limits { max_steps: 1, max_celsius: 0 }, Programs())
+  report = show(empty, [firing_of(pairs)], 1, 15)
+  for (row, during) in [("ramp to 120 °C at 100 °C/h", 0), ("hold for 30 min", 2)] {
+    taken = errors[during..during + 2].filter(error => error != :missing)
+    (cold, hot) = (taken.count(error => error == :cold), taken.count(error => error == :hot))
+    expected = if taken.is_empty() {
+      "no readings"
+    } else if cold > 0 {
+      "behind at {cold} of {taken.size} "
+    } else if hot > 0 {
+      "ahead at {hot} of {taken.size} "
+    } else {
+      "on track"
+    }
+
+    expect report.contains("{row.pad_end(26)}  {expected}")
+  }
+
+  expect report.contains("behind") == errors[..4].has(:cold)
+  expect report.contains("ahead") == errors[..4].has(:hot)
 }
 
 test "any firing that a log can hold is reported" (firing: Firing, tolerance: Celsius) {

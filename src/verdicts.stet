@@ -11,6 +11,15 @@ pub type Direction = behind | ahead
 // Steps are numbered from 1.
 pub type Verdict = off(Direction, number: Int, minute: u32) | on_track | nothing_to_compare
 
+// The readings of one step that were off in one direction.
+pub data Drift {
+  count: Size,
+  first_minute: u32,
+  last_minute: u32,
+  worst_minute: u32,
+  worst_excess: Int,  // how many °C too hot it was then, which is negative if it was too cold
+}
+
 spec fn is_off(direction: Direction, stage: Stage, reading: Reading, tolerance: Celsius) -> Bool {
   match (direction, stage.is_cooling) {
     (:behind, false) | (:ahead, true) => is_too_cold(stage, reading, tolerance)
@@ -87,6 +96,64 @@ pub fn verdict(outcomes: [Outcome]) -> Verdict {
 fn first_off(direction: Direction, outcomes: [Outcome]) -> Verdict? {
   at = try outcomes.find_where(outcome => not readings_off(direction, outcome).is_empty())
   :off(direction, at + 1, readings_off(direction, outcomes[at])[0].minute)
+}
+
+spec fn describes(drift: Drift, stage: Stage, off: [Reading]) -> Bool {
+  drift.count == off.size
+    and (any reading in off { reading.minute == drift.first_minute })
+    and (any reading in off { reading.minute == drift.last_minute })
+    and (any reading in off {
+      reading.minute == drift.worst_minute
+        and reading.celsius == stage.set_point(reading.minute) + drift.worst_excess
+    })
+    and every reading in off {
+      error = (Int(reading.celsius) - stage.set_point(reading.minute)).abs()
+      drift.first_minute <= reading.minute <= drift.last_minute
+        and error <= drift.worst_excess.abs()
+    }
+}
+
+// A step's drift is reported exactly when some reading was off that way. It has the number of those
+// readings, the earliest, the latest and the one that was furthest from its set point.
+pub proof fn drift_is_true(
+  direction: Direction,
+  outcome: Outcome,
+  readings: Readings,
+  tolerance: Celsius,
+) {
+  require is_fair(outcome, readings, tolerance)  // `match_firing` claims this of every outcome.
+
+  spec off = readings.filter(reading => is_off(direction, outcome.stage, reading, tolerance))
+  claim if drift(direction, outcome) is some(found) {
+    describes(found, outcome.stage, off)
+  } else {
+    off.is_empty()
+  }
+
+  fair_outcome_lists_all_off(direction, outcome, readings, tolerance)
+  prove readings_off(direction, outcome) == off
+}
+
+pub fn drift(direction: Direction, outcome: Outcome) -> Drift? {
+  require every reading in readings_off(direction, outcome) {
+    outcome.stage.start <= reading.minute
+  }
+
+  claim never panics
+
+  off = readings_off(direction, outcome)
+  worst = try off.max_by(reading => excess(outcome.stage, reading).abs())
+  Drift {
+    count: off.size,
+    first_minute: off[0].minute,
+    last_minute: off[off.size - 1].minute,
+    worst_minute: worst.minute,
+    worst_excess: excess(outcome.stage, worst),
+  }
+}
+
+fn excess(stage: Stage, reading: Reading) -> Int {
+  Int(reading.celsius) - stage.set_point(reading.minute)
 }
 
 fn readings_off(direction: Direction, outcome: Outcome) -> [Reading] {
