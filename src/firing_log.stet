@@ -1,7 +1,10 @@
 // The log of firings that follows the program memory, as FORMAT.md describes it.
 import cursor { Cursor }
 import time { Date }
-import ./fields { Malformed, put_checksum, put_name, put_step, read_checksum, read_name, read_step }
+import ./fields {
+  Malformed, checksum_bytes, name_bytes, step_bytes, put_checksum, put_name, put_step,
+  read_checksum, read_name, read_step,
+}
 import ./memory { Name }
 import ./steps { Step }
 
@@ -16,25 +19,27 @@ pub type Readings = List<Reading>
 
 // `steps` is the program as it was on the day.
 pub data Firing { date: Date, name: Name, steps: List<Step>, readings: Readings }
-  where steps.size <= 255
+  where steps.size <= 255 and readings.size <= u32.max_value()
 
 pub data FiringLog { firings: List<Firing>, damaged_bytes: Size }
 
+pub spec fn record_bytes(firing: Firing) -> List<u8> {
+  body = marker.bytes
+    + date_bytes(firing.date)
+    + name_bytes(firing.name)
+    + steps_bytes(firing.steps)
+    + readings_bytes(firing.readings)
+  body + checksum_bytes(body)
+}
+
 pub fn encode_firing(firing: Firing) -> List<u8> {
+  claim result == record_bytes(firing)
+
   var out = copy marker.bytes
-  out.put_be16(u16(firing.date.year))
-  out.push(u8(firing.date.month))
-  out.push(u8(firing.date.day))
+  put_date(edit out, firing.date)
   put_name(edit out, firing.name)
-  out.push(u8(firing.steps.size))
-  for step in firing.steps { put_step(edit out, step) }
-
-  out.put_be32(u32(firing.readings.size))
-  for reading in firing.readings {
-    out.put_be32(reading.minute)
-    out.put_be16(u16.wrap(reading.celsius))  // This is two's complement.
-  }
-
+  put_steps(edit out, firing.steps)
+  put_readings(edit out, firing.readings)
   put_checksum(edit out)
   out
 }
@@ -60,25 +65,142 @@ pub fn decode_log(log: [u8]) -> FiringLog {
 
 // Returns the firing that `bytes` begin with, and the size of its record.
 fn read_record(bytes: [u8]) -> (Firing, Size) {
+  claim if succeeds and bytes.starts_with(marker) { bytes.starts_with(record_bytes(result.0)) }
+  claim if succeeds { result.1 == record_bytes(result.0).size }
+  claim every firing: Firing {
+    if bytes.starts_with(record_bytes(firing)) { succeeds and result.0 == firing }
+  }
+
   var input = cursor.new(bytes)
   _ = input.bytes(marker.size)
-  date = Date.of(input.be16(), input.u8(), input.u8()) else fail Malformed {}
+  date = read_date(edit input)
   name = read_name(edit input)
-  step_count = input.u8()
-  var steps = List<Step>()
-  for _ in 0..step_count { steps.push(read_step(edit input)) }
-
+  steps = read_steps(edit input)
   readings = read_readings(edit input)
   read_checksum(edit input, bytes)
-  (Firing { date, name, steps, readings }, input.position())
+  (Firing { date, name, steps, readings }, bytes.size - input.remaining())
+}
+
+spec fn date_bytes(date: Date) -> List<u8> {
+  big_endian_bytes(date.year, 2) + [u8(date.month), u8(date.day)]
+}
+
+fn put_date(edit out: List<u8>, date: Date) {
+  claim out == old out + date_bytes(date)
+
+  out.put_be16(u16(date.year))
+  out.push(u8(date.month))
+  out.push(u8(date.day))
+}
+
+fn read_date(edit input: Cursor) -> Date {
+  claim if succeeds { old input.rest == date_bytes(result) + input.rest }
+  claim every date: Date {
+    if (old input.rest).starts_with(date_bytes(date)) { succeeds and result == date }
+  }
+
+  Date.of(input.be16(), input.u8(), input.u8()) else fail Malformed {}
+}
+
+spec fn steps_bytes(steps: [Step]) -> List<u8> {
+  big_endian_bytes(steps.size, 1) + steps.flat_map(step_bytes)
+}
+
+fn put_steps(edit out: List<u8>, steps: [Step]) {
+  claim out == old out + steps_bytes(steps)
+
+  out.push(u8(steps.size))
+  for at, step in steps {
+    invariant out == old out + big_endian_bytes(steps.size, 1) + steps[..at].flat_map(step_bytes)
+
+    put_step(edit out, step)
+  }
+}
+
+fn read_steps(edit input: Cursor) -> List<Step> {
+  claim if succeeds {
+    result.size <= 255 and old input.rest == steps_bytes(result) + input.rest
+  }
+
+  claim every steps: List<Step> {
+    if steps.size <= 255 and (old input.rest).starts_with(steps_bytes(steps)) {
+      succeeds and result == steps
+    }
+  }
+
+  count = input.u8()
+  var found = List<Step>()
+  for at in 0..count {
+    invariant found.size == at
+      and old input.rest == [count] + found.flat_map(step_bytes) + input.rest
+    invariant every steps: List<Step> {
+      if steps.size <= 255 and (old input.rest).starts_with(steps_bytes(steps)) {
+        count == steps.size and found == steps[..at]
+      }
+    }
+
+    found.push(read_step(edit input))
+  }
+
+  found
+}
+
+// The temperature is in two's complement.
+spec fn reading_bytes(reading: Reading) -> List<u8> {
+  big_endian_bytes(reading.minute, 4) + big_endian_bytes(Int(reading.celsius).floor_mod(65_536), 2)
+}
+
+spec fn readings_bytes(readings: [Reading]) -> List<u8> {
+  big_endian_bytes(readings.size, 4) + readings.flat_map(reading_bytes)
+}
+
+fn put_readings(edit out: List<u8>, readings: [Reading]) {
+  claim out == old out + readings_bytes(readings)
+
+  out.put_be32(u32(readings.size))
+  for at, reading in readings {
+    invariant out
+      == old out + big_endian_bytes(readings.size, 4) + readings[..at].flat_map(reading_bytes)
+
+    out.put_be32(reading.minute)
+    out.put_be16(u16.wrap(reading.celsius))
+  }
 }
 
 fn read_readings(edit input: Cursor) -> Readings {
-  count = input.be32()
-  var readings = List<Reading>()
-  for _ in 0..count {
-    readings.push(Reading { minute: input.be32(), celsius: i16.wrap(input.be16()) })
+  claim if succeeds {
+    result.size <= u32.max_value() and old input.rest == readings_bytes(result) + input.rest
   }
 
-  Readings.of(readings) else fail Malformed {}
+  claim every readings: Readings {
+    if readings.size <= u32.max_value() and (old input.rest).starts_with(readings_bytes(readings)) {
+      succeeds and result == readings
+    }
+  }
+
+  count = input.be32()
+  var found = List<Reading>()
+  for at in 0..count {
+    invariant found.size == at
+      and old input.rest == big_endian_bytes(count, 4) + found.flat_map(reading_bytes) + input.rest
+    invariant every readings: Readings {
+      if readings.size <= u32.max_value()
+          and (old input.rest).starts_with(readings_bytes(readings)) {
+        count == readings.size and found == readings[..at]
+      }
+    }
+
+    found.push(read_reading(edit input))
+  }
+
+  Readings.of(found) else fail Malformed {}
+}
+
+fn read_reading(edit input: Cursor) -> Reading {
+  claim if succeeds { old input.rest == reading_bytes(result) + input.rest }
+  claim every reading: Reading {
+    if (old input.rest).starts_with(reading_bytes(reading)) { succeeds and result == reading }
+  }
+
+  Reading { minute: input.be32(), celsius: i16.wrap(input.be16()) }
 }
