@@ -54,14 +54,16 @@ The controller appends each firing to the file. `record` does the same from a CS
 - An edit is accepted if it names a program and a step that it can apply to, and there's any layout of the outcome within the limits.
 - A program is found however its accents were typed, and only if the names are the same once Unicode has normalized them.
 
+**Proved,** of the file's bytes:
+- A memory and its log read back as they were written, and so does a firing's record. Nothing is accepted as either unless it's exactly what would have been written, checksum included.
+- An edit's new bytes read back as the edited programs and the same log. That's checked again before each save.
+
 **Proved,** of a firing that has been read from the log:
 - Each step takes over where the one before ended, and lasts as long as its rate or its hold says. A ramp's set point stays within a degree of a straight line, and arrives on time.
 - A reading counts as behind or ahead exactly when it's further than the tolerance from its step's set point.
 - Each reading after minute 0, up to the program's end, belongs to exactly one step, and is counted there.
 - The result says "fell behind" exactly when some reading was behind, with the step and time of the earliest. If none was, the same goes for "ran ahead". It says "on track" only if some reading was judged and none was off.
 - For each step, the figures for being behind or ahead are right: how many readings, the first, the last, and the one furthest from its set point and by how much.
-
-**Checked on every edit:** the new bytes read back as the edited programs and the same log, or nothing is saved.
 
 **Only tested:**
 - That the bytes are as FORMAT.md says, by hand-written files and a second reader, and that damage is noticed.

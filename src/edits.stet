@@ -37,7 +37,7 @@ spec fn is_as_asked(request: Edit, before: List<Step>?, after: List<Step>?) -> B
   }
 }
 
-spec fn is_outcome(before: Memory, name: Name, request: Edit, after: Memory) -> Bool {
+pub spec fn is_outcome(before: Memory, name: Name, request: Edit, after: Memory) -> Bool {
   after.limits == before.limits
     and is_as_asked(request, before.programs.get(name), after.programs.get(name))
     and every other: Name {

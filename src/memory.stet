@@ -1,8 +1,8 @@
 // A set of named programs that the controller can hold and run.
 import unicode
 import ./slots {
-  BadLink, Link, Slot, follow, has_no_repeats, has_twin, holds_ending_of, needed_slot_has_twin,
-  runs, store, twins_need_as_many_slots,
+  BadLink, Link, Slot, follow, has_no_repeats, has_twin, holds_ending_of, links_stay_inside,
+  needed_slot_has_twin, runs, store, twins_need_as_many_slots,
 }
 import ./steps { Celsius, Step }
 
@@ -32,6 +32,13 @@ pub type Memory {
   claim every name, _ in @starts { @programs.has(name) }
   claim @slots.size <= @limits.max_steps and @programs.size <= max_programs
   claim stay_at_or_below(@programs, @limits.max_celsius)
+  // The file can hold it.
+  claim @starts.size == @programs.size and every slot in @slots { fits_in_byte(slot.next) }
+
+// The file keeps 255 for the end of a program.
+pub spec fn fits_in_byte(link: Link) -> Bool {
+  if link is some(at) { at < 255 }
+}
 
 pub spec fn stay_at_or_below(programs: Programs, max_celsius: Celsius) -> Bool {
   every _, program in programs {
@@ -102,6 +109,9 @@ pub fn pack(limits: Limits, programs: Programs) -> Memory {
     }
 
     invariant wastes_no_slot(slots, programs)
+    invariant links_stay_inside(slots)
+    invariant starts.size + _rest.size() == programs.size
+    invariant every done, _ in starts { programs.has(done) and not _rest.has(done) }
 
     starts[name] = store(edit slots, program)
   }
@@ -133,8 +143,9 @@ proof fn no_layout_is_smaller(slots: List<Slot>, programs: Programs, other: Memo
 
 // Finds the programs in slots that were read from a file, whatever wrote it.
 pub fn unpack(limits: Limits, slots: List<Slot>, starts: Map<Name, Link>) -> Memory {
+  proved require every slot in slots { fits_in_byte(slot.next) }
   claim if succeeds {
-    result.limits == limits and result.slots == slots and result.starts == starts
+    result.limits == limits and result.slots == slots and identical(result.starts, starts)
   }
 
   claim if succeeds {

@@ -26,6 +26,12 @@ pub spec fn has_no_repeats(slots: [Slot]) -> Bool {
   }
 }
 
+pub spec fn links_stay_inside(slots: [Slot]) -> Bool {
+  every slot in slots {
+    if slot.next is some(at) { at < slots.size }
+  }
+}
+
 // Whether the slot at `at` begins one of the endings of `steps`, or the whole of it.
 pub spec fn holds_ending_of(slots: [Slot], at: Int, steps: [Step]) -> Bool {
   0 <= at < slots.size and any from in 0..steps.size { runs(slots, at, steps[from..]) }
@@ -40,6 +46,7 @@ pub fn store(edit slots: List<Slot>, steps: [Step]) -> Link {
   }
 
   claim if has_no_repeats(old slots) { has_no_repeats(slots) }
+  claim if links_stay_inside(old slots) { links_stay_inside(slots) }
 
   // It adds no slot that the program doesn't need.
   claim (old slots).size <= slots.size
