@@ -56,6 +56,7 @@ The controller appends each firing to the file. `record` does the same from a CS
 
 **Proved,** of the file's bytes:
 - A memory and its log read back as they were written, and so does a firing's record. Nothing is accepted as either unless it's exactly what would have been written, checksum included.
+- An undamaged log gives all of its firings, in order. However damaged a log is, reading it ends, and each firing that it gives has a whole record there.
 - An edit's new bytes read back as the edited programs and the same log. That's checked again before each save.
 
 **Proved,** of a firing that has been read from the log:

@@ -8,6 +8,8 @@ import ./fields {
 import ./memory { Name }
 import ./steps { Step }
 
+part proofs/firing_log
+
 const marker = "FIRE"
 
 pub data Reading { minute: u32, celsius: i16 }
@@ -44,13 +46,63 @@ pub fn encode_firing(firing: Firing) -> List<u8> {
   out
 }
 
+// The bytes of a log that has no damage.
+pub spec fn log_bytes(firings: [Firing]) -> List<u8> { firings.flat_map(record_bytes) }
+
+spec fn has_record(log: [u8], firing: Firing) -> Bool {
+  any at in 0..log.size { appears_at(log, record_bytes(firing), at) }
+}
+
 // Reads every whole record, and counts the bytes that belong to none.
 pub fn decode_log(log: [u8]) -> FiringLog {
+  claim terminates
+
+  // A log with no damage gives all of its firings, in order.
+  claim every written: List<Firing> {
+    if log == log_bytes(written) { result.firings == written and result.damaged_bytes == 0 }
+  }
+
+  // However damaged a log is, no firing is made up or altered.
+  claim every firing in result.firings { has_record(log, firing) }
+
   var firings = List<Firing>(), damaged_bytes = 0, read_to = 0, search_from = 0
   while log[search_from..].find_bytes(marker) is some(offset) {
+    decreases log.size - search_from
+    invariant 0 <= search_from <= log.size
+    invariant every firing in firings { has_record(log, firing) }
+    invariant every written: List<Firing> {
+      if log == log_bytes(written) {
+        firings.is_prefix_of(written)
+          and read_to == log_bytes(firings).size
+          and damaged_bytes == 0
+          and read_to - marker.size <= search_from <= read_to
+      }
+    }
+
     start = search_from + offset
+    prove every written: List<Firing> {
+      if log == log_bytes(written) {
+        if start == read_to {
+          firings.size < written.size
+            and log[start..].starts_with(record_bytes(written[firings.size]))
+        } else {
+          start == read_to - marker.size and begins_no_record(log[start..])
+        }
+      }
+    } by {
+      next_record_follows(log, written, firings.size)
+      if start != read_to {
+        prove firings.size == written.size
+          or appears_at(log[search_from..], marker, read_to - search_from)
+        prove start < read_to
+        marker_in_checksum_begins_no_record(log, start, read_to)
+      }
+    }
+
     search_from = start + marker.size
     (firing, size) = read_record(log[start..]) catch _ { continue }
+    proof record_shape(firing)
+    prove appears_at(log, record_bytes(firing), start)
     firings.push(firing)
     if start > read_to { damaged_bytes += start - read_to }
     read_to = start + size
@@ -58,6 +110,14 @@ pub fn decode_log(log: [u8]) -> FiringLog {
     // A record that lost the end of its checksum is made whole again if the next record's marker
     // happens to supply it, so that marker may begin inside this record.
     search_from = read_to - marker.size
+  }
+
+  prove every written: List<Firing> {
+    if log == log_bytes(written) { firings.size == written.size }
+  } by {
+    next_record_follows(log, written, firings.size)
+    prove firings.size == written.size
+      or appears_at(log[search_from..], marker, read_to - search_from)
   }
 
   FiringLog { firings, damaged_bytes: damaged_bytes + log.size - read_to }

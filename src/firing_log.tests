@@ -58,6 +58,14 @@ test "a firing is found even if its marker completes the checksum of a record th
     == FiringLog { firings: [sample(celsius), sample(-1)], damaged_bytes: 0 }
 }
 
+test "a checksum that spells the marker doesn't begin a record" {
+  readings: List<Reading> = [sample(0).readings[0], Reading { minute: 2_855_645_870, celsius: 0 }]
+  firing = Firing { ..sample(0), readings }
+  expect encode_firing(firing).ends_with("FIRE")
+  expect decode_log(encode_firing(firing) + encode_firing(firing))
+    == FiringLog { firings: [firing, firing], damaged_bytes: 0 }
+}
+
 test "a record that breaks the format's rules is damage, even with a good checksum" {
   record = record_of(
     each(

@@ -1,0 +1,44 @@
+// Lemmas about where the records of an undamaged log begin.
+part of firing_log
+
+// No year is large enough to begin with the marker's first byte.
+proof fn record_shape(firing: Firing) {
+  claim record_bytes(firing).size > 2 * marker.size
+  claim record_bytes(firing).starts_with(marker) and record_bytes(firing)[marker.size] != marker[0]
+}
+
+proof fn next_record_follows(log: [u8], written: [Firing], count: Int) {
+  require log == log_bytes(written), 0 <= count <= written.size
+
+  spec at = log_bytes(written[..count]).size
+  claim if count == written.size {
+    at == log.size
+  } else {
+    at < log.size
+      and appears_at(log, marker, at)
+      and log[at..].starts_with(record_bytes(written[count]))
+  }
+
+  if count < written.size {
+    record_shape(written[count])
+    prove log
+      == log_bytes(written[..count])
+        + record_bytes(written[count])
+        + log_bytes(written[count + 1..])
+  }
+}
+
+spec fn begins_no_record(bytes: [u8]) -> Bool {
+  every firing: Firing { not bytes.starts_with(record_bytes(firing)) }
+}
+
+// The search for the next record starts in the checksum of the last, which may spell the marker.
+proof fn marker_in_checksum_begins_no_record(log: [u8], at: Int, end: Int) {
+  require end - marker.size <= at < end, appears_at(log, marker, at)
+  require end == log.size or appears_at(log, marker, end)
+  claim at == end - marker.size and begins_no_record(log[at..])
+
+  prove every firing: Firing { not log[at..].starts_with(record_bytes(firing)) } by {
+    record_shape(firing)
+  }
+}
