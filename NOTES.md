@@ -27,4 +27,5 @@ SPEC.md is a brief, so these were decided without the owner.
 - A reading at the minute where one step ends belongs to that step. Readings after the program's end aren't judged.
 - Behind means too cold while heating, or too hot while cooling, and ahead is the opposite. A hold has the direction of the last ramp that moved, or heating if there was none.
 - Firings are numbered in the log's order, counting only those that can be read.
+- `record` is refused if a damaged record would run into the new one and hide it. That needs its checksum to match by chance.
 - Readings in a CSV file are whole minutes and whole degrees, in the columns `minute` and `celsius`, with commas between. They start at minute 0 and go forward.

@@ -58,6 +58,9 @@ The controller appends each firing to the file. `record` does the same from a CS
 - A memory and its log read back as they were written, and so does a firing's record. Nothing is accepted as either unless it's exactly what would have been written, checksum included.
 - An undamaged log gives all of its firings, in order. However damaged a log is, reading it ends, and each firing that it gives has a whole record there.
 - An edit's new bytes read back as the edited programs and the same log. That's checked again before each save.
+- If the log is undamaged, `record` adds one firing, with the given date and readings and the program's present steps. The programs and the earlier firings read back as before, and the number that it gives is the new firing's.
+
+**Checked on every `record`:** the same, even if the log is damaged, or nothing is saved.
 
 **Proved,** of a firing that has been read from the log:
 - Each step takes over where the one before ended, and lasts as long as its rate or its hold says. A ramp's set point stays within a degree of a straight line, and arrives on time.
@@ -68,6 +71,6 @@ The controller appends each firing to the file. `record` does the same from a CS
 
 **Only tested:**
 - That the bytes are as FORMAT.md says, by hand-written files and a second reader, and that damage is noticed.
-- That the log is read correctly, and a firing is recorded with its program's steps.
+- That the whole records in a damaged log are found.
 - That a crash, a full disk or two people at once leave a whole file, and lose no edit that was reported as saved.
 - The command line, and how the tables are laid out, including the wording of each step's row.

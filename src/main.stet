@@ -9,7 +9,7 @@ import ./edits { Edit }
 import ./firing_log { Firing, decode_log }
 import ./firing_views { NoFiring }
 import ./memory { Limits, Memory, Name, Programs, SlotCount, pack }
-import ./memory_file { MemoryFile, Unreadable, decode, edited, encode, with_firing }
+import ./memory_file { LogBlocked, MemoryFile, Unreadable, decode, edited, encode, with_firing }
 import ./program_views
 import ./readings_csv { BadReadings, parse_readings }
 import ./steps { Celsius, Step }
@@ -54,25 +54,35 @@ fn create(path: Path, options: NewOptions) -> Text {
   program_views.usage(empty)
 }
 
+// The file's new contents, and what to print once they're saved.
+data Update { contents: List<u8>, message: Text }
+
 // Several potters may change the file at once. `io.update` has them take turns.
-fn update<E>(path: Path, change: readonly fn([u8]) -> List<u8> fails E) -> MemoryFile {
-  var updated = List<u8>()
-  io.update(path, contents => {
-    updated = change(contents else fail io.error(path, :missing))
-    updated
+fn update<E>(path: Path, change: readonly fn([u8]) -> Update fails E) -> Text {
+  var message = ""
+  io.update(path, found => {
+    changed = change(found else fail io.error(path, :missing))
+    message = changed.message
+    changed.contents
   })
 
-  decode(updated)
+  message
 }
 
 fn save_edit(path: Path, name: Name, request: Edit) -> Text {
-  program_views.usage(update(path, contents => edited(contents, name, request)).memory)
+  update(path, found => {
+    contents = edited(found, name, request)
+    message = program_views.usage(decode(contents).memory)
+    Update { contents, message }
+  })
 }
 
 fn record(path: Path, name: Name, date: Date, csv_path: Path) -> Text {
   readings = parse_readings(io.read_text(csv_path))
-  saved = update(path, contents => with_firing(contents, date, name, readings))
-  "Recorded firing {decode_log(saved.log).firings.size}.\n"
+  update(path, found => {
+    recorded = with_firing(found, date, name, readings)
+    Update { contents: recorded.contents, message: "Recorded firing {recorded.number}.\n" }
+  })
 }
 
 // What to print, and how much of the log had to be left out of it.
@@ -121,6 +131,7 @@ fn main() -> u8 {
     return match e {
       edits.BadEdit(reason) => report_error(refused, "{reason}")
       NoFiring(reason) => report_error(refused, "{reason}")
+      LogBlocked(reason) => report_error(refused, "refused: {reason}")
       memory.Unfit(reason) => report_error(refused, "refused: {reason}")
       BadReadings(reason) => report_error(bad_input, "{reason}")
       Unreadable(reason) => report_error(bad_input, "{options.file.text()}: {reason}")

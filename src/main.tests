@@ -253,6 +253,23 @@ test "a damaged log is kept by edits, and its whole firings are still reported" 
   })
 }
 
+test "a firing that a torn record would swallow is refused, and not lost" with scenarios {
+  // This lacks its third reading and its checksum. The start of Çini's record would supply both.
+  torn = codec.from_hex("07eb01040161000000000300000000001d45b649df0014") else panic("bad hex")
+  with_kiln(() => {
+    write_file("k", concat([read_file_bytes("k") else panic("k exists"), "FIRE", torn]))
+    expect_failure(
+      "k record Çini 2027-01-05 slow.csv",
+      1,
+      "refused: a damaged record in the log would run into this firing, and hide it",
+    )
+
+    // Any other record ends the torn one, and then the firing can be recorded.
+    expect output_of("k record Bisküvi 2027-01-05 slow.csv") == "Recorded firing 1.\n"
+    expect output_of("k record Çini 2027-01-05 slow.csv") == "Recorded firing 2.\n"
+  })
+}
+
 test "a wrong command line exits with 2" with scenarios {
   arguments =
     each("k", "k add a", "k add a ramp:600@0", "n new --max-steps 0", "n new --max-steps 256")

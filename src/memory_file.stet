@@ -2,7 +2,9 @@
 import cursor { Cursor }
 import time { Date }
 import ./edits { BadEdit, Edit, apply, is_outcome }
-import ./firing_log { Firing, Readings, encode_firing }
+import ./firing_log {
+  Firing, Readings, decode_log, encode_firing, log_bytes, log_with_one_more, record_bytes,
+}
 import ./fields {
   Malformed, checksum_bytes, name_bytes, step_bytes, put_checksum, put_name, put_step,
   read_checksum, read_name, read_step,
@@ -50,14 +52,68 @@ pub fn edited(contents: [u8], typed: Name, request: Edit) -> List<u8> {
   encode(MemoryFile { memory: apply(file.memory, name, request), log: file.log })
 }
 
-// Returns the file's new contents after a firing of the program as it is now.
-pub fn with_firing(contents: [u8], date: Date, typed: Name, readings: Readings) -> List<u8> {
-  claim if succeeds { result.starts_with(contents) }
+// The file's new contents, and the number that the new firing has in them.
+pub data Recorded { contents: List<u8>, number: Size }
 
-  memory = decode(contents).memory
-  name = memory.spelling_of(typed)
-  steps = memory.programs.get(name) else fail BadEdit.no_program(name)
-  contents + encode_firing(Firing { date, name, steps, readings })
+pub data LogBlocked {}
+
+pub LogBlocked is Shown {
+  fn text(self) -> Text {
+    "a damaged record in the log would run into this firing, and hide it"
+  }
+}
+
+// Logs a firing of the program as it is now.
+pub fn with_firing(contents: [u8], date: Date, typed: Name, readings: Readings) -> Recorded {
+  claim if succeeds { result.contents.starts_with(contents) }
+  claim if succeeds { decode(result.contents).memory == decode(contents).memory }
+
+  // The earlier firings read back as before, and the new one comes last, with the program's steps.
+  claim if succeeds {
+    memory = decode(contents).memory
+    name = memory.spelling_of(typed)
+    earlier = decode_log(decode(contents).log).firings
+    all = decode_log(decode(result.contents).log).firings
+    earlier.is_prefix_of(all)
+      and earlier.size < all.size
+      and result.number == all.size
+      and all.last() is some(added)
+      and (added.date, added.name, added.readings) == (date, name, readings)
+      and added.steps == memory.programs.get(name)
+  }
+
+  // If the log has no damage, a firing of any program is accepted, and gets the next number.
+  claim if decode(contents) returns file {
+    every written: List<Firing> {
+      if file.log == log_bytes(written)
+          and file.memory.programs.has(file.memory.spelling_of(typed)) {
+        succeeds and result.number == written.size + 1
+      }
+    }
+  }
+
+  file = decode(contents)
+  name = file.memory.spelling_of(typed)
+  steps = file.memory.programs.get(name) else fail BadEdit.no_program(name)
+  firing = Firing { date, name, steps, readings }
+  updated = contents + encode_firing(firing)
+  prove updated == file_bytes(file.memory, file.log + record_bytes(firing))
+
+  // A record that was cut short can take the new one's bytes for its own, if its checksum happens
+  // to match them.
+  earlier = decode_log(file.log).firings
+  log = decode(updated).log
+  all = decode_log(log).firings
+  prove log == file.log + record_bytes(firing)
+  prove if file.log == log_bytes(earlier) { all == earlier + [firing] } by {
+    log_with_one_more(earlier, firing)
+  }
+
+  if not (earlier.size < all.size and all[..earlier.size] == earlier and all.last() == firing) {
+    fail LogBlocked {}
+  }
+
+  Recorded { contents: updated, number: all.size }
 }
 
 spec fn memory_bytes(limits: Limits, slots: [Slot], starts: Map<Name, Link>) -> List<u8> {

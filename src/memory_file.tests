@@ -45,6 +45,30 @@ test "a program is found even if the file spells ş as two characters" {
     == file_of("01 20 0514  00  00")
 }
 
+test "a firing is recorded after a power cut at any byte of the one before" (
+  earlier: Firing,
+  torn: Firing,
+  date: Date,
+  readings: Readings,
+) {
+  added = Firing { date, name: "ş", steps: [:hold(30)], readings }
+  record = encode_firing(torn)
+  for size in 0..record.size {
+    contents = concat([sample(), encode_firing(earlier), record[..size]])
+    recorded = with_firing(contents, date, "ş", readings)
+
+    // The new record's marker may happen to be all that the torn one lacked.
+    expected: List<Firing> = if "FIRE".bytes.starts_with(record[size..]) {
+      [earlier, torn, added]
+    } else {
+      [earlier, added]
+    }
+
+    expect decode_log(decode(recorded.contents).log).firings == expected
+    expect recorded.number == expected.size
+  }
+}
+
 test "a file whose programs break the rules is refused" {
   expect decode(file_of("01 20 0514  02 4800010000 01 4800010000 00  01 016100")) fails :unfit(
     :never_finishes("a", :loops)
