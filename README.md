@@ -62,6 +62,10 @@ The controller appends each firing to the file. `record` does the same from a CS
 
 **Checked on every `record`:** the same, even if the log is damaged, or nothing is saved.
 
+**Proved,** of the commands:
+- Whatever replaces a file can be read, has the same limits, and keeps every byte of the log.
+- A command saves at most once, and only whole files. `list`, `show`, `firings` and `firing` never save.
+
 **Proved,** of a firing that has been read from the log:
 - Each step takes over where the one before ended, and lasts as long as its rate or its hold says. A ramp's set point stays within a degree of a straight line, and arrives on time.
 - A reading counts as behind or ahead exactly when it's further than the tolerance from its step's set point.

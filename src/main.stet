@@ -45,6 +45,10 @@ type Steps = List<Step> where it.size > 0
 
 Options is cli.Cli { file as "FILE", command as "COMMAND" }
 
+// A file is only written whole: as a new one, or by `update`.
+claim never uses files except [files.read, io.save_new, io.update]
+claim never uses io.update except [update]
+
 fn load(path: Path) -> MemoryFile { decode(io.read(path)) }
 
 fn create(path: Path, options: NewOptions) -> Text {
@@ -61,12 +65,22 @@ data Update { contents: List<u8>, message: Text }
 fn update<E>(path: Path, change: readonly fn([u8]) -> Update fails E) -> Text {
   var message = ""
   io.update(path, found => {
-    changed = change(found else fail io.error(path, :missing))
+    contents = found else fail io.error(path, :missing)
+    changed = change(contents)
     message = changed.message
-    changed.contents
+    successor(contents, changed.contents)
   })
 
   message
+}
+
+// Every command that saves has to prove that its file can be read, and keeps the limits and the
+// log.
+fn successor(_before: [u8], take after: List<u8>) -> List<u8> {
+  proved require decode(after).memory.limits == decode(_before).memory.limits
+  proved require decode(after).log.starts_with(decode(_before).log)
+
+  after
 }
 
 fn save_edit(path: Path, name: Name, request: Edit) -> Text {
@@ -95,6 +109,12 @@ fn view_log<E>(path: Path, view: fn(Memory, [Firing]) -> Text fails E) -> Output
 }
 
 fn run(path: Path, command: Command) -> Output {
+  // A command saves at most once, so it can't stop halfway, and looking at the file never saves it.
+  claim io.update.calls.size + io.save_new.calls.size <= 1
+  claim if command is :list | :show(_) | :firings(_) | :firing(_, _) {
+    io.update never called and io.save_new never called
+  }
+
   text = match command {
     :new(options) => create(path, options)
     :list => program_views.list(load(path).memory)

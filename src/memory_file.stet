@@ -66,7 +66,10 @@ pub LogBlocked is Shown {
 // Logs a firing of the program as it is now.
 pub fn with_firing(contents: [u8], date: Date, typed: Name, readings: Readings) -> Recorded {
   claim if succeeds { result.contents.starts_with(contents) }
-  claim if succeeds { decode(result.contents).memory == decode(contents).memory }
+  claim if succeeds {
+    (before, after) = (decode(contents), decode(result.contents))
+    after.memory == before.memory and after.log.starts_with(before.log)
+  }
 
   // The earlier firings read back as before, and the new one comes last, with the program's steps.
   claim if succeeds {
