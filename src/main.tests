@@ -179,6 +179,8 @@ test "a firing is appended with its steps, and edits keep it" with scenarios {
     [firing] = decode_log(log).firings else panic("there's one firing")
     expect firing.steps == decode(before).memory.programs["Çini"]
     expect firing.readings.size == 9
+    expect firing.readings == parse_readings(slow_firing)
+    expect "{firing.date} {firing.name}" == "2027-01-05 Çini"
 
     _ = output_of("k remove Çini")
     expect decode(read_file_bytes("k") else panic("k exists")).log == log

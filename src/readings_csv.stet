@@ -34,6 +34,11 @@ test "columns are found by name" {
     == [Reading { minute: 0, celsius: -3 }, Reading { minute: 10, celsius: 40 }]
 }
 
+test "any readings come through unchanged" (readings: Readings) {
+  lines = readings.map(reading => "{reading.minute},{reading.celsius}\n")
+  expect parse_readings("minute,celsius\n" + lines.join("")) == readings
+}
+
 test "readings start at minute 0 and go forward" {
   expect parse_readings("minute,celsius\n") fails :no_start
   expect parse_readings("minute,celsius\n1,20\n") fails :no_start
