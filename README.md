@@ -71,6 +71,7 @@ The controller appends each firing to the file. `record` does the same from a CS
 - A reading counts as behind or ahead exactly when it's further than the tolerance from its step's set point.
 - Each reading after minute 0, up to the program's end, belongs to exactly one step, and is counted there.
 - The result says "fell behind" exactly when some reading was behind, with the step and time of the earliest. If none was, the same goes for "ran ahead". It says "on track" only if some reading was judged and none was off.
+- A result that says how a firing went also says so if its readings stop before the program ends.
 - For each step, the figures for being behind or ahead are right: how many readings, the first, the last, and the one furthest from its set point and by how much.
 
 **Only tested:**

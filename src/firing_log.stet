@@ -19,6 +19,14 @@ pub type Readings = List<Reading>
     and it[0].minute == 0
     and every i in 1..it.size { it[i - 1].minute < it[i].minute }
 
+pub spec fn are_in_order(readings: [Reading]) -> Bool {
+  every later in 0..readings.size, earlier in 0..later {
+    readings[earlier].minute < readings[later].minute
+  }
+}
+
+pub proof fn readings_are_in_order(readings: Readings) { claim are_in_order(readings) }
+
 // `steps` is the program as it was on the day.
 pub data Firing { date: Date, name: Name, steps: List<Step>, readings: Readings }
   where steps.size <= 255 and readings.size <= u32.max_value()

@@ -1,6 +1,6 @@
 // What the command prints about recorded firings.
 import unicode
-import ./firing_log { Firing }
+import ./firing_log { Firing, readings_are_in_order }
 import ./matching { Outcome, match_firing }
 import ./memory { Memory }
 import ./steps { Celsius }
@@ -78,6 +78,13 @@ pub fn show(memory: Memory, firings: [Firing], number: Int, tolerance: Celsius) 
 }
 
 fn findings(outcome: Outcome) -> List<Text> {
+  // A step that was behind says so first, and only one with nothing wrong is on track.
+  claim if outcome.stage.start < outcome.stage.end and outcome.reading_count > 0 {
+    result.first() is some(line)
+      and line.starts_with("behind") == not outcome.behind.is_empty()
+      and (line == "on track") == (outcome.behind.is_empty() and outcome.ahead.is_empty())
+  }
+
   stage = outcome.stage
   if stage.start == stage.end { return ["takes no time"] }
   if outcome.reading_count == 0 { return ["no readings"] }
@@ -107,6 +114,8 @@ fn summary(firing: Firing, outcomes: [Outcome]) -> Text {
 
   claim if verdict(outcomes) is :off(:ahead, number, minute) {
     result == "ran ahead in step {number}, at {clock(minute)}{early_stop(firing, outcomes)}"
+  } else {
+    not result.starts_with("ran ahead")
   }
 
   claim result.starts_with("on track") == (verdict(outcomes) is :on_track)
@@ -123,8 +132,12 @@ fn summary(firing: Firing, outcomes: [Outcome]) -> Text {
 
 // What to add to the verdict if the readings stop before the program ends.
 fn early_stop(firing: Firing, outcomes: [Outcome]) -> Text {
-  claim result.is_empty() or result.starts_with("; ")
+  claim result.is_empty() or result.starts_with("; the readings stop at ")
+  claim if outcomes.last() is some(last) {
+    result.is_empty() == any reading in firing.readings { reading.minute >= last.stage.end }
+  }
 
+  proof readings_are_in_order(firing.readings)
   last_minute = firing.readings[firing.readings.size - 1].minute
   if outcomes.last() is some(last) and last_minute < last.stage.end {
     return "; the readings stop at {clock(last_minute)} of {clock(last.stage.end)}"

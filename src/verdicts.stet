@@ -1,5 +1,5 @@
 // What a potter is told about a firing, once its readings have been matched against its steps.
-import ./firing_log { Firing, Reading, Readings }
+import ./firing_log { Firing, Reading, Readings, are_in_order, readings_are_in_order }
 import ./matching { Outcome, is_during, is_fair, is_too_cold, is_too_hot, match_firing }
 import ./schedule { Stage, Temperature, is_schedule, schedule, stages_are_in_order }
 import ./steps { Celsius }

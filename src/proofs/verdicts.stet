@@ -9,14 +9,6 @@ spec fn is_match(outcomes: [Outcome], stages: [Stage], firing: Firing, tolerance
     }
 }
 
-spec fn are_in_order(readings: [Reading]) -> Bool {
-  every later in 0..readings.size, earlier in 0..later {
-    readings[earlier].minute < readings[later].minute
-  }
-}
-
-proof fn readings_are_in_order(readings: Readings) { claim are_in_order(readings) }
-
 proof fn filter_keeps_order(readings: [Reading], keep: fn(Reading) -> Bool) {
   require are_in_order(readings)
   claim are_in_order(readings.filter(keep))
