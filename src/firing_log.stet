@@ -19,14 +19,6 @@ pub type Readings = List<Reading>
     and it[0].minute == 0
     and every i in 1..it.size { it[i - 1].minute < it[i].minute }
 
-pub spec fn are_in_order(readings: [Reading]) -> Bool {
-  every later in 0..readings.size, earlier in 0..later {
-    readings[earlier].minute < readings[later].minute
-  }
-}
-
-pub proof fn readings_are_in_order(readings: Readings) { claim are_in_order(readings) }
-
 // `steps` is the program as it was on the day.
 pub data Firing { date: Date, name: Name, steps: List<Step>, readings: Readings }
   where steps.size <= 255 and readings.size <= u32.max_value()
@@ -76,8 +68,6 @@ pub fn decode_log(log: [u8]) -> FiringLog {
   var firings = List<Firing>(), damaged_bytes = 0, read_to = 0, search_from = 0
   while log[search_from..].find_bytes(marker) is some(offset) {
     decreases log.size - search_from
-    invariant 0 <= search_from <= log.size
-    invariant every firing in firings { has_record(log, firing) }
     invariant every written: List<Firing> {
       if log == log_bytes(written) {
         firings.is_prefix_of(written)
@@ -88,6 +78,9 @@ pub fn decode_log(log: [u8]) -> FiringLog {
     }
 
     start = search_from + offset
+
+    // In an undamaged log, this marker begins the next record, or else it's the last one's
+    // checksum.
     prove every written: List<Firing> {
       if log == log_bytes(written) {
         if start == read_to {
@@ -99,17 +92,11 @@ pub fn decode_log(log: [u8]) -> FiringLog {
       }
     } by {
       next_record_follows(log, written, firings.size)
-      if start != read_to {
-        prove firings.size == written.size
-          or appears_at(log[search_from..], marker, read_to - search_from)
-        prove start < read_to
-        marker_in_checksum_begins_no_record(log, start, read_to)
-      }
+      if start != read_to { marker_in_checksum_begins_no_record(log, start, read_to) }
     }
 
     search_from = start + marker.size
     (firing, size) = read_record(log[start..]) catch _ { continue }
-    proof record_shape(firing)
     prove appears_at(log, record_bytes(firing), start)
     firings.push(firing)
     if start > read_to { damaged_bytes += start - read_to }
@@ -124,8 +111,6 @@ pub fn decode_log(log: [u8]) -> FiringLog {
     if log == log_bytes(written) { firings.size == written.size }
   } by {
     next_record_follows(log, written, firings.size)
-    prove firings.size == written.size
-      or appears_at(log[search_from..], marker, read_to - search_from)
   }
 
   FiringLog { firings, damaged_bytes: damaged_bytes + log.size - read_to }
@@ -178,11 +163,7 @@ fn put_steps(edit out: List<u8>, steps: [Step]) {
   claim out == old out + steps_bytes(steps)
 
   out.push(u8(steps.size))
-  for at, step in steps {
-    invariant out == old out + big_endian_bytes(steps.size, 1) + steps[..at].flat_map(step_bytes)
-
-    put_step(edit out, step)
-  }
+  for step in steps { put_step(edit out, step) }
 }
 
 fn read_steps(edit input: Cursor) -> List<Step> {

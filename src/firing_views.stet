@@ -1,6 +1,6 @@
 // What the command prints about recorded firings.
 import unicode
-import ./firing_log { Firing, readings_are_in_order }
+import ./firing_log { Firing }
 import ./matching { Outcome, match_firing }
 import ./memory { Memory }
 import ./steps { Celsius }
@@ -137,7 +137,6 @@ fn early_stop(firing: Firing, outcomes: [Outcome]) -> Text {
     result.is_empty() == any reading in firing.readings { reading.minute >= last.stage.end }
   }
 
-  proof readings_are_in_order(firing.readings)
   last_minute = firing.readings[firing.readings.size - 1].minute
   if outcomes.last() is some(last) and last_minute < last.stage.end {
     return "; the readings stop at {clock(last_minute)} of {clock(last.stage.end)}"

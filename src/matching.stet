@@ -1,6 +1,6 @@
 // Matches a firing's readings against the steps that it was meant to follow.
 import ./firing_log { Firing, Reading }
-import ./schedule { Stage, is_schedule, schedule, stages_are_in_order, stages_leave_no_gap }
+import ./schedule { Stage, is_schedule, schedule, stages_are_in_order }
 import ./steps { Celsius }
 
 // How the kiln did during one step.
@@ -51,7 +51,6 @@ pub fn match_firing(firing: Firing, tolerance: Celsius) -> List<Outcome> {
 
   stages = schedule(firing.readings[0].celsius, firing.steps)
   proof stages_are_in_order(stages, firing.readings[0].celsius, firing.steps)
-  proof stages_leave_no_gap(stages, firing.readings[0].celsius, firing.steps)
   stages.map(stage => match_stage(stage, firing.readings, tolerance))
 }
 

@@ -108,8 +108,8 @@ pub fn pack(limits: Limits, programs: Programs) -> Memory {
       if not _rest.has(done) { starts.has(done) and runs(slots, starts[done], steps) }
     }
 
+    // A slot is only added for a program that needs it.
     invariant wastes_no_slot(slots, programs)
-    invariant links_stay_inside(slots)
     invariant starts.size + _rest.size() == programs.size
     invariant every done, _ in starts { programs.has(done) and not _rest.has(done) }
 

@@ -107,7 +107,6 @@ pub fn with_firing(contents: [u8], date: Date, typed: Name, readings: Readings) 
   earlier = decode_log(file.log).firings
   log = decode(updated).log
   all = decode_log(log).firings
-  prove log == file.log + record_bytes(firing)
   prove if file.log == log_bytes(earlier) { all == earlier + [firing] } by {
     log_with_one_more(earlier, firing)
   }
@@ -268,7 +267,6 @@ fn read_slots(edit input: Cursor) -> List<Slot> {
   for at in 0..count {
     invariant found.size == at
       and old input.rest == [count] + found.flat_map(slot_bytes) + input.rest
-    invariant slots_fit(found)
     invariant every slots: List<Slot> {
       if slots_fit(slots) and (old input.rest).starts_with(slots_bytes(slots)) {
         count == slots.size and found == slots[..at]
@@ -311,13 +309,9 @@ fn put_starts(edit out: List<u8>, starts: Map<Name, Link>) {
   claim out == old out + starts_bytes(starts)
 
   out.push(u8(starts.size))
-  entries = starts.entry_list()
-  for at, start in entries {
-    invariant out
-      == old out + big_endian_bytes(starts.size, 1) + entries[..at].flat_map(start_bytes)
-
-    put_name(edit out, start.key)
-    put_link(edit out, start.value)
+  for name, start in starts {
+    put_name(edit out, name)
+    put_link(edit out, start)
   }
 }
 

@@ -60,13 +60,6 @@ pub proof fn stages_are_in_order(stages: [Stage], first_celsius: Temperature, st
   }
 }
 
-pub proof fn stages_leave_no_gap(stages: [Stage], first_celsius: Temperature, steps: [Step]) {
-  require is_schedule(stages, first_celsius, steps)
-  claim every last in stages, minute in 1..last.end + 1 {
-    any stage in stages { stage.start < minute <= stage.end }
-  }
-}
-
 pub fn schedule(first_celsius: Temperature, steps: [Step]) -> List<Stage> {
   claim is_schedule(result, first_celsius, steps)
 

@@ -56,7 +56,6 @@ pub fn store(edit slots: List<Slot>, steps: [Step]) -> Link {
   for at, step in reverse steps {
     // The ending that's been stored so far starts at `next`.
     invariant runs(slots, next, steps[at..])
-    invariant every added in (old slots).size..slots.size { holds_ending_of(slots, added, steps) }
 
     slot = Slot { step, next }
     next = slots.find(slot)

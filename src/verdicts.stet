@@ -1,5 +1,5 @@
 // What a potter is told about a firing, once its readings have been matched against its steps.
-import ./firing_log { Firing, Reading, Readings, are_in_order, readings_are_in_order }
+import ./firing_log { Firing, Reading, Readings }
 import ./matching { Outcome, is_during, is_fair, is_too_cold, is_too_hot, match_firing }
 import ./schedule { Stage, Temperature, is_schedule, schedule, stages_are_in_order }
 import ./steps { Celsius }
@@ -84,6 +84,8 @@ pub proof fn verdict_is_true(firing: Firing, tolerance: Celsius) {
   stages = schedule(firing.readings[0].celsius, firing.steps)
   outcomes = match_firing(firing, tolerance)
   first_off_is_earliest(:behind, outcomes, stages, firing, tolerance)
+
+  // The same argument covers a firing that only ran ahead.
   first_off_is_earliest(:ahead, outcomes, stages, firing, tolerance)
 }
 

@@ -37,16 +37,11 @@ proof fn marker_in_checksum_begins_no_record(log: [u8], at: Int, end: Int) {
   require end - marker.size <= at < end, appears_at(log, marker, at)
   require end == log.size or appears_at(log, marker, end)
   claim at == end - marker.size and begins_no_record(log[at..])
-
-  prove every firing: Firing { not log[at..].starts_with(record_bytes(firing)) } by {
-    record_shape(firing)
-  }
 }
 
 pub proof fn log_with_one_more(firings: [Firing], added: Firing) {
   claim log_bytes(firings + [added]) == log_bytes(firings) + record_bytes(added)
   claim firings.size < log_bytes(firings + [added]).size
 
-  record_shape(added)
   if firings.last() is some(last) { log_with_one_more(firings[..firings.size - 1], last) }
 }

@@ -53,6 +53,7 @@ pub proof fn needed_slot_has_twin(
   prove every from in 0..steps.size {
     if runs(slots, at, steps[from..]) { has_twin(slots, at, other) }
   } by {
+    // The twin is the slot that the other layout comes to after as many steps.
     runs_each_ending(other, start, steps, from)
     prove link_after(other, start, from) is some(twin) and are_twins(slots, at, other, twin)
   }

@@ -9,6 +9,12 @@ spec fn is_match(outcomes: [Outcome], stages: [Stage], firing: Firing, tolerance
     }
 }
 
+spec fn are_in_order(readings: [Reading]) -> Bool {
+  every later in 0..readings.size, earlier in 0..later {
+    readings[earlier].minute < readings[later].minute
+  }
+}
+
 proof fn filter_keeps_order(readings: [Reading], keep: fn(Reading) -> Bool) {
   require are_in_order(readings)
   claim are_in_order(readings.filter(keep))
@@ -45,7 +51,6 @@ proof fn fair_outcome_lists_all_off(
     tolerance,
   )
 
-  readings_are_in_order(readings)
   filter_keeps_order(readings, reading => is_too_cold(outcome.stage, reading, tolerance))
   filter_keeps_order(readings, reading => is_too_hot(outcome.stage, reading, tolerance))
 }
