@@ -46,36 +46,36 @@ The controller appends each firing to the file. `record` does the same from a CS
 0 is success, even if a firing fell behind. 1 means that the request was refused, 2 that the command line is wrong or a file can't be read or saved, 3 that output was lost, and 4 that the report skipped a damaged part of the log.
 
 ## What's proved, and what's tested
-**Proved,** of the programs and slots between reading the file and writing it:
+The proofs are about runs that finish. That none panics or runs out of memory is only tested, up to 255 slots, 255 programs and a firing of a million readings.
+
+**Proved,** of programs:
 - An edit that's accepted does just what was asked to its own program. No other program changes, appears or disappears.
-- In any memory that's packed or accepted from a file, each program's slots run exactly its steps and then stop, and the step and temperature limits are kept.
-- Slots that keep those rules are never refused, as looping or otherwise.
+- An edit is accepted if it makes sense for that program, and there's any way to lay out the outcome within the limits.
+- In any memory that's packed or accepted from a file, each program's slots run exactly its steps and then stop, and the step and temperature limits are kept. Slots that keep those rules are never refused.
 - Packing stores no ending twice, and no slot that no program uses. No other layout of the same programs is smaller.
-- An edit is accepted if it names a program and a step that it can apply to, and there's any layout of the outcome within the limits.
-- A program is found however its accents were typed, and only if the names are the same once Unicode has normalized them.
+- A program is found however its accents were typed, and never under a name that differs otherwise. Unicode's NFC decides which is which.
 
 **Proved,** of the file's bytes:
-- A memory and its log read back as they were written, and so does a firing's record. Nothing is accepted as either unless it's exactly what would have been written, checksum included.
-- An undamaged log gives all of its firings, in order. However damaged a log is, reading it ends, and each firing that it gives has a whole record there.
+- A memory reads back as it was written, and so does a firing's record. Nothing is accepted as either unless it's exactly what would be written for it, checksum included.
 - An edit's new bytes read back as the edited programs and the same log. That's checked again before each save.
-- If the log is undamaged, `record` adds one firing, with the given date and readings and the program's present steps. The programs and the earlier firings read back as before, and the number that it gives is the new firing's.
-
-**Checked on every `record`:** the same, even if the log is damaged, or nothing is saved.
-
-**Proved,** of the commands:
-- Whatever replaces a file can be read, has the same limits, and keeps every byte of the log.
-- A command saves at most once, and only whole files. `list`, `show`, `firings` and `firing` never save.
+- An undamaged log gives all of its firings, in order. However damaged a log is, each firing that it gives has a whole record there.
+- If the log is undamaged, a firing of any program can be recorded. It reads back with the given date and readings, the program's present steps and the next number. The programs and the earlier firings read back as before.
+- Whatever a command replaces a file with can be read, has the same limits and keeps every byte of the log.
+- A command saves at most once, and only a whole file. `list`, `show`, `firings` and `firing` never save.
 
 **Proved,** of a firing that has been read from the log:
 - Each step takes over where the one before ended, and lasts as long as its rate or its hold says. A ramp's set point stays within a degree of a straight line, and arrives on time.
-- A reading counts as behind or ahead exactly when it's further than the tolerance from its step's set point.
 - Each reading after minute 0, up to the program's end, belongs to exactly one step, and is counted there.
-- The result says "fell behind" exactly when some reading was behind, with the step and time of the earliest. If none was, the same goes for "ran ahead". It says "on track" only if some reading was judged and none was off.
-- A result that says how a firing went also says so if its readings stop before the program ends.
-- For each step, the figures for being behind or ahead are right: how many readings, the first, the last, and the one furthest from its set point and by how much.
+- A reading counts as behind or ahead exactly when it's further than the tolerance from its step's set point.
+- The result says "fell behind" exactly when some reading was behind, with the step and time of the earliest. If none was, the same goes for "ran ahead". It says "on track" exactly when some reading was judged and none was off. It adds that the readings stop, exactly when they do so before the program ends.
+- That result is the last line of `firing`, and is in that firing's row of `firings` before the table is laid out.
+- For a step that was behind or ahead, the figures are right: how many readings, the first, the last, and the one furthest from its set point and by how much. Putting them into the step's row is only tested.
+
+**Checked on every `record`:** even if the log is damaged, the new firing reads back last and the earlier ones are unchanged, or nothing is saved.
 
 **Only tested:**
-- That the bytes are as FORMAT.md says, by hand-written files and a second reader, and that damage is noticed.
-- That the whole records in a damaged log are found.
+- That the layout which the proofs use is the one in FORMAT.md, by hand-written files and a second reader.
+- That the checksum notices damage, and that the whole records in a damaged log are found.
 - That a crash, a full disk or two people at once leave a whole file, and lose no edit that was reported as saved.
-- The command line, and how the tables are laid out, including the wording of each step's row.
+- That the command line and a CSV file are read correctly, and reach the proved functions as they were meant.
+- The rest of what's printed, including who shares a step, and the exit codes.

@@ -119,6 +119,7 @@ fn summary(firing: Firing, outcomes: [Outcome]) -> Text {
   }
 
   claim result.starts_with("on track") == (verdict(outcomes) is :on_track)
+  claim result.ends_with(early_stop(firing, outcomes))
 
   words = match verdict(outcomes) {
     :off(:behind, number, minute) => "fell behind in step {number}, at {clock(minute)}"
