@@ -222,6 +222,17 @@ test "a report shows where a firing fell behind, even after its program is edite
   })
 }
 
+test "a program that's put back with its accents retyped hasn't changed" with scenarios {
+  with_kiln(() => {
+    _ = output_of("k record Çini 2027-01-05 slow.csv")
+    report = output_of("k firing 1")
+
+    _ = output_of("k remove Çini")
+    _ = output_of("k add C\u{327}ini ramp:600@100 ramp:900@150 hold:10 ramp:100@80")
+    expect output_of("k firing 1") == report
+  })
+}
+
 test "the list of firings has each one's result, at the tolerance that's asked for" with scenarios {
   with_kiln(() => {
     expect output_of("k firings") == "There are no firings.\n"
