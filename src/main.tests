@@ -1,5 +1,6 @@
 // These tests run the real main on a simulated machine.
 import codec
+import unicode
 import server/scenarios {
   CommandResult, check_all_or_nothing, check_concurrent, read_file_bytes, run_command,
   start_command, write_file,
@@ -121,6 +122,51 @@ test "a name is found however its accents were typed, and ı isn't i" with scena
     _ = output_of("k record Işık 2027-01-05 slow.csv")
     _ = output_of("k change Işık 1 hold:2")
     expect saved_steps("Is\u{327}ık") == "hold:2"
+  })
+}
+
+table Spelling | typed: Str {
+  whole        | "Çömlek"
+  apart        | "C\u{327}o\u{308}mlek"
+  mixed        | "Ço\u{308}mlek"
+}
+
+table Use | arguments: Str {
+  list    | "list"
+  show    | "show NAME"
+  add     | "add NAME hold:1"
+  replace | "replace NAME hold:2"
+  remove  | "remove NAME"
+  insert  | "insert NAME 1 hold:1"
+  change  | "change NAME 1 hold:1"
+  delete  | "delete NAME 1"
+  record  | "record NAME 2027-01-05 slow.csv"
+  firings | "firings"
+  firing  | "firing 1"
+}
+
+test "no command's outcome depends on how a name's accents are typed" (
+  spellings: [Spelling; 3],
+  drawn: [(Use, Spelling); 4],
+) with scenarios {
+  // After these, the log has one spelling and the memory may have another.
+  opening: List<(Use, Spelling)> = [
+    (:add, spellings[0]),
+    (:record, spellings[1]),
+    (:remove, spellings[1]),
+    (:add, spellings[2]),
+  ]
+  with_kiln(() => {
+    for file in ["steady", "varied"] { _ = output_of("{file} new") }
+    for (use, spelling) in opening + drawn {
+      steady = run_command("steady {use.arguments.replace("NAME", Spelling.whole.typed)}")
+      varied = run_command("varied {use.arguments.replace("NAME", spelling.typed)}")
+      expect CommandResult {
+        exit_code: varied.exit_code,
+        stdout: unicode.nfc(varied.stdout),
+        stderr: unicode.nfc(varied.stderr),
+      } == steady
+    }
   })
 }
 
