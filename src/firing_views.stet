@@ -54,7 +54,7 @@ pub fn show(memory: Memory, firings: [Firing], number: Int, tolerance: Celsius) 
   var report =
     "Firing {number}: {firing.name} on {firing.date}, from {firing.readings[0].celsius} °C, "
   report.add("with a tolerance of {tolerance} °C\n")
-  if memory.programs.get(firing.name) != firing.steps {
+  if memory.programs.get(memory.spelling_of(firing.name)) != firing.steps {
     report.add("The program has since been changed or removed. These were its steps on the day.\n")
   }
 
