@@ -78,3 +78,11 @@ test "a record that breaks the format's rules is damage, even with a good checks
   )
   expect decode_log(record) == FiringLog { firings: [], damaged_bytes: record.size }
 }
+
+// A test is limited in its number of steps, so this fails if each header is read to the log's end.
+test "a log of headers that promise more readings than it holds is read quickly" {
+  header = record_of("07eb0105 0161 00 ffffffff")[..15]
+  damage = List.filled(100_000, copy header).join([])
+  expect decode_log(damage + encode_firing(sample(1)))
+    == FiringLog { firings: [sample(1)], damaged_bytes: damage.size }
+}
