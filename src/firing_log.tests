@@ -86,3 +86,22 @@ test "a log of headers that promise more readings than it holds is read quickly"
   expect decode_log(damage + encode_firing(sample(1)))
     == FiringLog { firings: [sample(1)], damaged_bytes: damage.size }
 }
+
+// Time that grew with the square of the damage would go past a test's limit on steps.
+fn expect_skipped_in_bulk(piece: List<u8>) {
+  damage = List.filled(2_000_000 / piece.size, piece).join([])
+  expect decode_log(damage + encode_firing(sample(1)))
+    == FiringLog { firings: [sample(1)], damaged_bytes: damage.size }
+}
+
+test "megabytes of records are skipped quickly, whichever of their bytes is wrong" {
+  var record = encode_firing(sample(2))
+  record[each(0..record.size)] ^= 0x80
+  expect_skipped_in_bulk(record)
+}
+
+test "megabytes of long firings are skipped quickly, wherever their start was cut off" {
+  readings = List.filled_by(300_000, minute => Reading { minute: u32(minute), celsius: 20 })
+  record = encode_firing(Firing { ..sample(0), readings })
+  expect_skipped_in_bulk(copy record[..each(1..=40)])
+}
