@@ -239,7 +239,16 @@ fn read_readings(edit input: Cursor) -> Readings {
       }
     }
 
-    found.push(read_reading(edit input))
+    // A damaged count may cover the rest of the log, so don't read on once the order is broken.
+    reading = read_reading(edit input)
+    is_in_order = if found.last() is some(last) {
+      last.minute < reading.minute
+    } else {
+      reading.minute == 0
+    }
+
+    if not is_in_order { fail Malformed {} }
+    found.push(reading)
   }
 
   Readings.of(found) else fail Malformed {}
