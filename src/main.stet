@@ -74,13 +74,23 @@ fn update<E>(path: Path, change: readonly fn([u8]) -> Update fails E) -> Text {
   message
 }
 
-// Every command that saves has to prove that its file can be read, and keeps the limits and the
-// log.
+// Every command that saves has to prove that its file can be read, keeps the limits and the log,
+// and touches at most one program.
 fn successor(_before: [u8], take after: List<u8>) -> List<u8> {
   proved require decode(after).memory.limits == decode(_before).memory.limits
   proved require decode(after).log.starts_with(decode(_before).log)
+  proved require differ_in_one_at_most(
+    decode(_before).memory.programs,
+    decode(after).memory.programs,
+  )
 
   after
+}
+
+spec fn differ_in_one_at_most(before: Programs, after: Programs) -> Bool {
+  every a: Name, b: Name {
+    if before.get(a) != after.get(a) and before.get(b) != after.get(b) { a == b }
+  }
 }
 
 fn save_edit(path: Path, name: Name, request: Edit) -> Text {

@@ -40,6 +40,14 @@ pub fn edited(contents: [u8], typed: Name, request: Edit) -> List<u8> {
       and after.memory == apply(before.memory, before.memory.spelling_of(typed), request)
   }
 
+  // In the saved bytes too, nobody else's program changes.
+  claim if succeeds {
+    (before, after) = (decode(contents).memory, decode(result).memory)
+    after.limits == before.limits and every other: Name {
+      other == before.spelling_of(typed) or after.programs.get(other) == before.programs.get(other)
+    }
+  }
+
   // It's only refused if the file can't be read, or no layout could hold the outcome.
   claim if decode(contents) returns before {
     every wanted: Memory {
