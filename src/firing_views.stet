@@ -118,8 +118,15 @@ fn summary(firing: Firing, outcomes: [Outcome]) -> Text {
     not result.starts_with("ran ahead")
   }
 
-  claim result.starts_with("on track") == (verdict(outcomes) is :on_track)
-  claim result.ends_with(early_stop(firing, outcomes))
+  claim if verdict(outcomes) is :on_track {
+    result == "on track at every reading{early_stop(firing, outcomes)}"
+  } else {
+    not result.starts_with("on track")
+  }
+
+  claim if verdict(outcomes) is :nothing_to_compare {
+    result == "no readings to compare{early_stop(firing, outcomes)}"
+  }
 
   words = match verdict(outcomes) {
     :off(:behind, number, minute) => "fell behind in step {number}, at {clock(minute)}"
@@ -136,6 +143,8 @@ fn early_stop(firing: Firing, outcomes: [Outcome]) -> Text {
   claim result.is_empty() or result.starts_with("; the readings stop at ")
   claim if outcomes.last() is some(last) {
     result.is_empty() == any reading in firing.readings { reading.minute >= last.stage.end }
+  } else {
+    result.is_empty()
   }
 
   last_minute = firing.readings[firing.readings.size - 1].minute
