@@ -58,7 +58,7 @@ The proofs are about runs that finish. That none panics or runs out of memory is
 **Proved,** of the file's bytes:
 - A memory reads back as it was written, and so does a firing's record. Nothing is accepted as either unless it's exactly what would be written for it, checksum included.
 - An edit's new bytes read back as the edited programs and the same log. That's checked again before each save.
-- An undamaged log gives all of its firings, in order. However damaged a log is, each firing that it gives has a whole record there.
+- An undamaged log gives all of its firings, in order. However damaged a log is, each firing that it gives has a whole record there. If those records add up to less than the log, the rest is counted as damage.
 - If the log is undamaged, a firing of any program can be recorded. It reads back with the given date and readings, the program's present steps and the next number. The programs and the earlier firings read back as before.
 - Whatever a command replaces a file with can be read, has the same limits, keeps every byte of the log that it read, and differs in at most one program.
 - A command saves at most once, and only a whole file. `list`, `show`, `firings` and `firing` never save.

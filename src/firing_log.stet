@@ -65,9 +65,13 @@ pub fn decode_log(log: [u8]) -> FiringLog {
   // However damaged a log is, no firing is made up or altered.
   claim every firing in result.firings { has_record(log, firing) }
 
+  // Nor is one left out unnoticed: the firings and the damage account for the whole log.
+  claim log_bytes(result.firings).size + result.damaged_bytes >= log.size
+
   var firings = List<Firing>(), damaged_bytes = 0, read_to = 0, search_from = 0
   while log[search_from..].find_bytes(marker) is some(offset) {
     decreases log.size - search_from
+    invariant log_bytes(firings).size + damaged_bytes >= read_to
     invariant every written: List<Firing> {
       if log == log_bytes(written) {
         firings.is_prefix_of(written)

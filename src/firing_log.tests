@@ -50,6 +50,17 @@ test "a record that was cut short costs only its own firing" {
   }
 }
 
+test "damage is counted wherever it is" (gaps: [u8; 4]) {
+  firings: List<Firing> = [sample(1), sample(2), sample(3)]
+  var log = List<u8>()
+  for at, gap in gaps {
+    log.grow_by(gap, 0)
+    if firings.get(at) is some(firing) { log.append(encode_firing(firing)) }
+  }
+
+  expect decode_log(log) == FiringLog { firings, damaged_bytes: gaps.sum(gap => Int(gap)) }
+}
+
 test "a firing is found even if its marker completes the checksum of a record that was cut short" {
   var celsius: i16 = 0
   while not encode_firing(sample(celsius)).ends_with("F") { celsius += 1 }

@@ -312,6 +312,20 @@ test "a damaged log is kept by edits, and its whole firings are still reported" 
   })
 }
 
+test "both reports warn of even one damaged byte" with scenarios {
+  arguments = each("k firings", "k firing 1")
+  with_kiln(() => {
+    _ = output_of("k record Çini 2027-01-05 slow.csv")
+    stdout = output_of(arguments)
+    write_file("k", concat([read_file_bytes("k") else panic("k exists"), "F"]))
+    expect run_command(arguments) == CommandResult {
+      exit_code: 4,
+      stdout,
+      stderr: "kiln: skipped 1 damaged byte in the log, so a firing may be missing\n",
+    }
+  })
+}
+
 test "a firing that a torn record would swallow is refused, and not lost" with scenarios {
   // This lacks its third reading and its checksum. The start of Çini's record would supply both.
   torn = codec.from_hex("07eb01040161000000000300000000001d45b649df0014") else panic("bad hex")
