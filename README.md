@@ -43,7 +43,7 @@ The controller appends each firing to the file. `record` does the same from a CS
     Result: fell behind in step 2, at 7:20
 
 ## Exit codes
-0 is success, even if a firing fell behind. 1 means that the request was refused, 2 that the command line is wrong or a file can't be read or saved, 3 that output was lost, and 4 that the report skipped a damaged part of the log.
+0 is success, even if a firing fell behind. 1 means that the request was refused, 2 that the command line is wrong or a file can't be read or saved, 3 that output was lost, and 4 that the report skipped a damaged part of the log. A closed pipe gives 141. After 3 or 141, an edit or a firing has still been saved, so don't repeat it.
 
 ## What's proved, and what's tested
 The proofs are about runs that finish. That none panics or runs out of memory is only tested, up to 255 slots, 255 programs and a firing of a million readings.

@@ -279,6 +279,15 @@ test "a program that's put back with its accents retyped hasn't changed" with sc
   })
 }
 
+test "a report is made at the tolerance that's asked for" with scenarios {
+  with_kiln(() => {
+    _ = output_of("k record Çini 2027-01-05 slow.csv")
+    report = output_of("k firing 1 --tolerance 25")
+    expect report.contains("with a tolerance of 25 °C\n")
+    expect report.ends_with("Result: fell behind in step 2, at 7:20\n")
+  })
+}
+
 test "the list of firings has each one's result, at the tolerance that's asked for" with scenarios {
   with_kiln(() => {
     expect output_of("k firings") == "There are no firings.\n"

@@ -26,6 +26,13 @@ expect_text out 'Slots in use: 4 of 4.'
 expect_exit 1 "$PROGRAM" kiln.mem add Sır hold:5
 expect_text err 'need 5 step slots'
 
+# An edit is saved even if its output is lost.
+if [ -w /dev/full ]; then
+  expect_exit 3 sh -c '"$PROGRAM" kiln.mem remove Çini > /dev/full'
+  expect_text err 'the output is incomplete'
+  expect_exit 1 "$PROGRAM" kiln.mem show Çini
+fi
+
 expect_exit 2 "$PROGRAM" missing list
 expect_text err 'no such file or folder'
 
