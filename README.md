@@ -25,6 +25,8 @@ They share their last two steps. If Bisküvi's hold changes, Çini keeps its own
        3  hold for 10 min                3
        4  ramp to 100 °C at 80 °C/h      0  Bisküvi
 
+Several people can edit at once, but don't edit while the controller may be writing to the file, or its new firing can be lost.
+
 There are also `list`, `insert`, `delete`, `replace` and `remove`. See `kiln --help`.
 
 ## Checking a firing

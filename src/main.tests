@@ -1,5 +1,6 @@
 // These tests run the real main on a simulated machine.
 import codec
+import sim
 import unicode
 import server/scenarios {
   CommandResult, check_all_or_nothing, check_concurrent, read_file_bytes, run_command,
@@ -381,6 +382,34 @@ test "two commands at once act as if one ran after the other" (
   second: Concurrent,
 ) with scenarios {
   with_kiln(() => check_concurrent(first.arguments, second.arguments))
+}
+
+// The controller takes no lock. What it appends just before the new file takes the old one's place
+// is lost, which is an open question in NOTES.md.
+test "an edit keeps what the controller appends meanwhile, except in its last instant"
+    with scenarios {
+  with_kiln(() => {
+    before = read_file_bytes("k") else panic("k exists")
+    var operation = 0, lost_count = 0
+    loop {
+      operation += 1
+      write_file("k", before)
+      (edit_run, appended) = sim.pause_at_file_operation(
+        operation,
+        1m,
+        () => run_command("k remove Bisküvi"),
+        _ => write_file("k", concat([read_file_bytes("k") else panic("k exists"), "a firing"])),
+      )
+
+      expect edit_run.exit_code == 0 and saved_steps("Bisküvi") == "missing"
+      if appended is none { break }
+      log = decode(read_file_bytes("k") else panic("k exists")).log
+      if log.is_empty() { lost_count += 1 } else { expect log == "a firing".bytes }
+    }
+
+    // Five operations come between `io.update`'s last look at the file and the end of its rename.
+    expect lost_count <= 5 < operation - 1
+  })
 }
 
 test "whatever fails, the file is the old one or the new one" with scenarios {
