@@ -6,7 +6,8 @@ SPEC.md is a brief, so these were decided without the owner.
 - **Does the controller wait for a slow kiln?** We assume that it doesn't. It runs each step by the clock, and "fell behind" is measured against that schedule.
 - **What are the controller's limits?** SPEC.md gives no numbers, so each memory file holds its own. A new one has 32 step slots and allows 1,300 °C, unless others are asked for.
 - **How far off is "behind"?** More than 15 °C, unless another tolerance is asked for.
-- **Should a memory that already loops, or breaks its own limits, be repairable?** For now it's refused whole, since we can't know what its programs were meant to be.
+- **Should a memory that already loops, or breaks its own limits, be repairable?** For now it's refused whole, since we can't know what its programs were meant to be. Its firings can't be shown either.
+- **Should names that look the same be refused?** For now "Çini" and "Çini " are two programs. So are two spellings of one accent, if something else wrote both into the file, and then a command takes the one that's spelled as it was typed. Refusing them would stop a potter from editing the wrong one, but would also lock such a file.
 
 ## Rules that must always hold
 1. Editing my program never changes the steps that anybody else's runs.
@@ -28,5 +29,6 @@ SPEC.md is a brief, so these were decided without the owner.
 - A reading at the minute where one step ends belongs to that step. Readings after the program's end aren't judged.
 - Behind means too cold while heating, or too hot while cooling, and ahead is the opposite. A hold has the direction of the last ramp that moved, or heating if there was none.
 - Firings are numbered in the log's order, counting only those that can be read.
-- `record` is refused if a damaged record would run into the new one and hide it. That needs its checksum to match by chance.
+- `record` is refused if a damaged record would run into the new one and hide it. That needs its checksum to match by chance, about 1 time in 4 billion. If the controller appended the new one, it's hidden, and the reports count the rest of it as damage.
+- A name may look like a step, so `add ramp:950@60 hold:10` adds a program with that name and one step.
 - Readings in a CSV file are whole minutes and whole degrees, in the columns `minute` and `celsius`, with commas between. They start at minute 0 and go forward.

@@ -55,7 +55,7 @@ The proofs are about runs that finish. That none panics or runs out of memory is
 - An edit is accepted if it makes sense for that program, and there's any way to lay out the outcome within the limits.
 - In any memory that's packed or accepted from a file, each program's slots run exactly its steps and then stop, and the step and temperature limits are kept. Slots that keep those rules are never refused.
 - Packing stores no ending twice, and no slot that no program uses. No other layout of the same programs is smaller.
-- A program is found however its accents were typed, and never under a name that differs otherwise. Unicode's NFC decides which is which.
+- An edit or a `record` finds a program however its accents were typed, and never under a name that differs otherwise. Unicode's NFC decides which is which. That `show` and `firing` do too is only tested.
 
 **Proved,** of the file's bytes:
 - A memory reads back as it was written, and so does a firing's record. Nothing is accepted as either unless it's exactly what would be written for it, checksum included.
@@ -77,7 +77,7 @@ The proofs are about runs that finish. That none panics or runs out of memory is
 
 **Only tested:**
 - That the layout which the proofs use is the one in FORMAT.md, by hand-written files and a second reader.
-- That the checksum notices damage, and that the whole records in a damaged log are found.
+- That the checksum notices damage, and that the whole records in a damaged log are found, and quickly.
 - That a crash, a full disk or two people at once leave a whole file, and lose no edit that was reported as saved.
 - That the command line and a CSV file are read correctly, and reach the proved functions as they were meant.
-- The rest of what's printed, including who shares a step, and the exit codes.
+- The rest of what's printed, including who shares a step, whether a program has changed since a firing and the warning about damage, and the exit codes.
