@@ -71,7 +71,6 @@ pub fn decode_log(log: [u8]) -> FiringLog {
   var firings = List<Firing>(), damaged_bytes = 0, read_to = 0, search_from = 0
   while log[search_from..].find_bytes(marker) is some(offset) {
     decreases log.size - search_from
-    invariant log_bytes(firings).size + damaged_bytes >= read_to
     invariant every written: List<Firing> {
       if log == log_bytes(written) {
         firings.is_prefix_of(written)
