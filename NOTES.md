@@ -1,13 +1,10 @@
 # Notes
 
 ## Open questions
-SPEC.md is a brief, so these were decided without the owner.
-- **Can the controller write to the file while someone is editing it?** We assume that it can't, as when the file is on a card that's been taken out. An edit or a `record` replaces the whole file, so a firing is lost without warning if the controller appends it at that instant, or through a file that it opened earlier. If it can, it has to take turns with this command, or keep its log in a file of its own.
-- **Does the controller wait for a slow kiln?** We assume that it doesn't. It runs each step by the clock, and "fell behind" is measured against that schedule.
-- **What are the controller's limits?** SPEC.md gives no numbers, so each memory file holds its own. A new one has 32 step slots and allows 1,300 °C, unless others are asked for.
-- **How far off is "behind"?** More than 15 °C, unless another tolerance is asked for.
-- **Should a memory that already loops, or breaks its own limits, be repairable?** For now it's refused whole, since we can't know what its programs were meant to be. Its firings can't be shown either.
-- **Should names that look the same be refused?** For now "Çini" and "Çini " are two programs. So are two spellings of one accent, if something else wrote both into the file, and then a command takes the one that's spelled as it was typed. Refusing them would stop a potter from editing the wrong one, but would also lock such a file.
+The shelf's ticket leaves these open, so they were decided without the owner.
+- **Should a damaged shelf be repairable?** For now one wrong byte makes all of its programs unreadable, as it does in the program memory. Its bytes stay in the file for good. The loaded programs and the log still work, its names are free again, and `shelve` and `draft` start a new shelf.
+- **Should a refusal name programs to shelve if the shelf has no room for them?** It does, since you can make room there with `remove`.
+- **Will anyone keep using a copy of this command from before the shelf?** We assume not. It keeps the shelf, but takes it for damage in the log, and lets you `add` a name that's shelved. This version then refuses the file whole, until the old one removes that program again.
 
 ## Rules that must always hold
 1. Editing my program never changes the steps that anybody else's runs.
@@ -17,11 +14,25 @@ SPEC.md is a brief, so these were decided without the owner.
 5. An edit that's refused or interrupted leaves the file as it was, and no edit loses or alters the log that it found.
 6. A firing is compared with the steps that it was meant to follow on the day, even if the program has changed since.
 7. If my firing fell behind, I'm told in which step and when. If it didn't, I'm not told that it did.
+8. A name belongs to one program, which is either loaded or shelved. The controller's memory holds only the loaded ones, and a file whose shelf is empty has no trace of one.
+9. Shelving and loading, even if interrupted, never lose a program, double it or change its steps, and never touch anybody else's or the log.
+10. The shelf holds at most 255 programs, and the controller could hold each of them alone.
+11. If I shelve the programs that a refusal names, and the shelf has room for them, my request then succeeds. If I leave any one of them loaded, it doesn't.
+12. Damage to the shelf never yields wrong steps, and no save discards the damaged bytes.
 
 ## Other rules
-- Names differ by case, and ı isn't i. An accent matches whether it's typed as one character or two.
+- The card is out of the controller while anyone edits. A firing that the controller appended during an edit could be lost.
+- The controller runs each step by the clock, and doesn't wait for a slow kiln. "Behind" is more than 15 °C off that schedule, unless another tolerance is asked for.
+- Each file holds its own limits. A new one has 32 step slots and allows 1,300 °C, unless others are asked for.
+- A file is refused whole, with its firings, if its memory loops or breaks its own limits. So is one whose shelf is undamaged but breaks rule 8 or 10, and one with two undamaged shelves in a row.
+- Names differ by case, and ı isn't i. An accent matches whether it's typed as one character or two, in the log too.
+- Names that only look alike, such as "Çini" and "Çini ", are different programs. So are two spellings of one accent, if something else wrote both into the file, and then a command takes the one that's spelled as it was typed.
 - A memory holds at most 255 slots and 255 programs.
-- Every edit repacks the whole memory, so slot numbers may change, and slots that no program reaches are dropped.
+- Every edit of a loaded program repacks the whole memory, as do `add`, `shelve` and `load`. So slot numbers may change, and slots that no program reaches are dropped. `draft` and the edits of a shelved program leave the memory as it is.
+- `shelve` and `draft` put a program at the end of the shelf, and `load` at the end of `list`. An edit leaves it where it is.
+- `shelve`, `draft`, `show`, `replace`, `insert`, `change` and `delete` first print "NAME is on the shelf." if that's where the program ends up, with the name as the file spells it.
+- To choose what to shelve, a refusal starts with the requested program as it would be afterwards. It takes the other loaded programs by the latest date among their readable firings: latest first, never fired last, and ties in `list`'s order. It keeps each that fits with those kept so far, in slots and in the number of programs, and names the rest in `list`'s order.
+- Of a damaged shelf, `shelf` warns for as long as its bytes are in the file, and `firings` and `firing` count them as damage in the log. If both of its ends are destroyed, only they warn.
 - An edit to a shared ending needs slots of its own, so even deleting a step can be refused when the memory is full.
 - A hold has no temperature of its own. It keeps the one before it, or the kiln's first reading if it comes first. So the same hold can be shared by programs that reach it at different temperatures.
 - Deleting a program's last remaining step leaves it empty, and it then finishes at once.
