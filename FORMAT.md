@@ -1,5 +1,5 @@
 # The memory file
-The format is invented. A file is the program memory, followed by the log, which may be empty. Numbers are big-endian, and unsigned unless they're said to be signed. A checksum is zip's CRC-32.
+The format is invented. A file is the program memory, then the shelf, and then the log. The shelf and the log may be empty. Numbers are big-endian, and unsigned unless they're said to be signed. A checksum is zip's CRC-32.
 
 ## Fields
 A **step** takes 5 bytes, and is one of these:
@@ -27,6 +27,21 @@ A **link** is one byte: the position of a slot, counted from 0, or 255 for the e
 | 4 | the checksum of all of the above |
 
 Programs share an ending by linking to the same slot. Links may point forward or backward.
+
+## Shelf
+The program memory holds only the loaded programs, and the rest are here. The controller doesn't use this part. An empty shelf takes no bytes at all, so such a file is just as it was before there was a shelf.
+
+| Bytes | Holds |
+|-|-|
+| 6 | the marker: the byte 255, `SHLF`, and 255 again |
+| 1 | the number of programs that follow, at least 1 |
+| varies | a program: a name that no other has, loaded or shelved, then 1 byte for its number of steps, and then those steps |
+| 4 | the checksum of the shelf so far |
+| 6 | the marker again |
+
+The programs are in the shelf's order, and share nothing. None is hotter than the controller allows, or has more steps than it has slots.
+
+If what follows the program memory isn't a whole shelf, the shelf is empty and all of those bytes are the log's. So a damaged shelf gives no steps and hides no firing, and is kept like any other damage in the log. A new shelf goes in front of it. A file with two whole shelves in a row is refused.
 
 ## Log
 The controller appends one record after each firing. It holds its own copy of the steps, so it still says what was meant to happen after the program has been edited or removed.

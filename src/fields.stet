@@ -1,4 +1,4 @@
-// The fields that the program memory and the log both use. FORMAT.md describes them.
+// The fields that the program memory, the shelf and the log share. FORMAT.md describes them.
 //
 // Each part of the format has a spec function that gives its bytes, and its writer claims to append
 // those. Its reader makes two claims: it reads nothing but such bytes, and it reads all such bytes.
@@ -46,6 +46,45 @@ pub fn read_step(edit input: Cursor) -> Step {
     ('H', minutes, 0) => :hold(minutes)
     else => fail Malformed {}
   }
+}
+
+pub spec fn steps_bytes(steps: [Step]) -> List<u8> {
+  big_endian_bytes(steps.size, 1) + steps.flat_map(step_bytes)
+}
+
+pub fn put_steps(edit out: List<u8>, steps: [Step]) {
+  claim out == old out + steps_bytes(steps)
+
+  out.push(u8(steps.size))
+  for step in steps { put_step(edit out, step) }
+}
+
+pub fn read_steps(edit input: Cursor) -> List<Step> {
+  claim if succeeds {
+    result.size <= 255 and old input.rest == steps_bytes(result) + input.rest
+  }
+
+  claim every steps: List<Step> {
+    if steps.size <= 255 and (old input.rest).starts_with(steps_bytes(steps)) {
+      succeeds and result == steps
+    }
+  }
+
+  count = input.u8()
+  var found = List<Step>()
+  for at in 0..count {
+    invariant found.size == at
+      and old input.rest == [count] + found.flat_map(step_bytes) + input.rest
+    invariant every steps: List<Step> {
+      if steps.size <= 255 and (old input.rest).starts_with(steps_bytes(steps)) {
+        count == steps.size and found == steps[..at]
+      }
+    }
+
+    found.push(read_step(edit input))
+  }
+
+  found
 }
 
 pub spec fn name_bytes(name: Name) -> List<u8> { [u8(name.size)] + name.bytes }

@@ -1,9 +1,9 @@
-// The log of firings that follows the program memory, as FORMAT.md describes it.
+// The log of firings that ends the file, as FORMAT.md describes it.
 import cursor { Cursor }
 import time { Date }
 import ./fields {
-  Malformed, checksum_bytes, name_bytes, step_bytes, put_checksum, put_name, put_step,
-  read_checksum, read_name, read_step,
+  Malformed, checksum_bytes, name_bytes, steps_bytes, put_checksum, put_name, put_steps,
+  read_checksum, read_name, read_steps,
 }
 import ./memory { Name }
 import ./steps { Step }
@@ -156,45 +156,6 @@ fn read_date(edit input: Cursor) -> Date {
   }
 
   Date.of(input.be16(), input.u8(), input.u8()) else fail Malformed {}
-}
-
-spec fn steps_bytes(steps: [Step]) -> List<u8> {
-  big_endian_bytes(steps.size, 1) + steps.flat_map(step_bytes)
-}
-
-fn put_steps(edit out: List<u8>, steps: [Step]) {
-  claim out == old out + steps_bytes(steps)
-
-  out.push(u8(steps.size))
-  for step in steps { put_step(edit out, step) }
-}
-
-fn read_steps(edit input: Cursor) -> List<Step> {
-  claim if succeeds {
-    result.size <= 255 and old input.rest == steps_bytes(result) + input.rest
-  }
-
-  claim every steps: List<Step> {
-    if steps.size <= 255 and (old input.rest).starts_with(steps_bytes(steps)) {
-      succeeds and result == steps
-    }
-  }
-
-  count = input.u8()
-  var found = List<Step>()
-  for at in 0..count {
-    invariant found.size == at
-      and old input.rest == [count] + found.flat_map(step_bytes) + input.rest
-    invariant every steps: List<Step> {
-      if steps.size <= 255 and (old input.rest).starts_with(steps_bytes(steps)) {
-        count == steps.size and found == steps[..at]
-      }
-    }
-
-    found.push(read_step(edit input))
-  }
-
-  found
 }
 
 // The temperature is in two's complement.

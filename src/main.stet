@@ -5,6 +5,7 @@ import cli
 import io
 import system
 import time { Date }
+import ./catalog { Catalog }
 import ./edits { Edit }
 import ./firing_log { Firing, decode_log }
 import ./firing_views { NoFiring }
@@ -54,7 +55,7 @@ fn load(path: Path) -> MemoryFile { decode(io.read(path)) }
 fn create(path: Path, options: NewOptions) -> Text {
   limits = Limits { max_steps: options.max_steps, max_celsius: options.max_celsius }
   empty = pack(limits, Programs())
-  io.save_new(path, encode(MemoryFile { memory: empty, log: [] }))
+  io.save_new(path, encode(MemoryFile { catalog: Catalog(empty), log: [] }))
   program_views.usage(empty)
 }
 
@@ -77,11 +78,11 @@ fn update<E>(path: Path, change: readonly fn([u8]) -> Update fails E) -> Text {
 // Every command that saves has to prove that its file can be read, keeps the limits and the log,
 // and touches at most one program.
 fn successor(_before: [u8], take after: List<u8>) -> List<u8> {
-  proved require decode(after).memory.limits == decode(_before).memory.limits
+  proved require decode(after).catalog.memory.limits == decode(_before).catalog.memory.limits
   proved require decode(after).log.starts_with(decode(_before).log)
   proved require differ_in_one_at_most(
-    decode(_before).memory.programs,
-    decode(after).memory.programs,
+    decode(_before).catalog.memory.programs,
+    decode(after).catalog.memory.programs,
   )
 
   after
@@ -96,7 +97,7 @@ spec fn differ_in_one_at_most(before: Programs, after: Programs) -> Bool {
 fn save_edit(path: Path, name: Name, request: Edit) -> Text {
   update(path, found => {
     contents = edited(found, name, request)
-    message = program_views.usage(decode(contents).memory)
+    message = program_views.usage(decode(contents).catalog.memory)
     Update { contents, message }
   })
 }
@@ -115,7 +116,7 @@ data Output { text: Text, damaged_bytes: Size = 0 }
 fn view_log<E>(path: Path, view: fn(Memory, [Firing]) -> Text fails E) -> Output {
   file = load(path)
   log = decode_log(file.log)
-  Output { text: view(file.memory, log.firings), damaged_bytes: log.damaged_bytes }
+  Output { text: view(file.catalog.memory, log.firings), damaged_bytes: log.damaged_bytes }
 }
 
 fn run(path: Path, command: Command) -> Output {
@@ -127,8 +128,8 @@ fn run(path: Path, command: Command) -> Output {
 
   text = match command {
     :new(options) => create(path, options)
-    :list => program_views.list(load(path).memory)
-    :show(name) => program_views.show(load(path).memory, name)
+    :list => program_views.list(load(path).catalog.memory)
+    :show(name) => program_views.show(load(path).catalog.memory, name)
     :add(name, new_steps) => save_edit(path, name, :add(new_steps))
     :replace(name, new_steps) => save_edit(path, name, :replace(new_steps))
     :remove(name) => save_edit(path, name, :remove)

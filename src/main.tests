@@ -90,7 +90,7 @@ test "each editing command leaves the tiles' steps alone" with scenarios {
 }
 
 fn saved_steps(name: Str) -> Text {
-  saved = decode(read_file_bytes("k") else panic("k exists")).memory
+  saved = decode(read_file_bytes("k") else panic("k exists")).catalog.memory
   program = saved.programs.get(name) else return "missing"
   program.map(step => "{step}").join(" ")
 }
@@ -224,7 +224,7 @@ test "a firing is appended with its steps, and edits keep it" with scenarios {
     expect read_file_bytes("k") == before + log
 
     [firing] = decode_log(log).firings else panic("there's one firing")
-    expect firing.steps == decode(before).memory.programs["Çini"]
+    expect firing.steps == decode(before).catalog.memory.programs["Çini"]
     expect firing.readings.size == 9
     expect firing.readings == parse_readings(slow_firing)
     expect "{firing.date} {firing.name}" == "2027-01-05 Çini"

@@ -1,6 +1,7 @@
 // Reads and writes the controller's file, as FORMAT.md describes it.
 import cursor { Cursor }
 import time { Date }
+import ./catalog { Catalog }
 import ./edits { BadEdit, Edit, apply, is_outcome }
 import ./firing_log {
   Firing, Readings, decode_log, encode_firing, log_bytes, log_with_one_more, record_bytes,
@@ -10,14 +11,16 @@ import ./fields {
   read_checksum, read_name, read_step,
 }
 import ./memory { Limits, Memory, Name, SlotCount, Unfit, fits_in_byte, unpack }
+import ./shelf_record { begins_no_shelf, encode_shelf, shelf_bytes, split_shelf }
 import ./slots { Link, Slot }
 
 const magic = "KILN"
 const version: u8 = 1
 const end_of_program: u8 = 255
 
-// The log is left as bytes, so that an edit keeps even the parts of it that can't be read.
-pub data MemoryFile { memory: Memory, log: List<u8> }
+// The log is left as bytes, so that an edit keeps even the parts of it that can't be read. Those
+// include a damaged shelf.
+pub data MemoryFile { catalog: Catalog, log: List<u8> }
 
 pub type Unreadable = not_a_memory | other_version(u8) | damaged | unfit(Unfit)
 
@@ -37,12 +40,13 @@ pub fn edited(contents: [u8], typed: Name, request: Edit) -> List<u8> {
   claim if succeeds {
     (before, after) = (decode(contents), decode(result))
     after.log == before.log
-      and after.memory == apply(before.memory, before.memory.spelling_of(typed), request)
+      and after.catalog.memory
+        == apply(before.catalog.memory, before.catalog.memory.spelling_of(typed), request)
   }
 
   // In the saved bytes too, nobody else's program changes.
   claim if succeeds {
-    (before, after) = (decode(contents).memory, decode(result).memory)
+    (before, after) = (decode(contents).catalog.memory, decode(result).catalog.memory)
     after.limits == before.limits and every other: Name {
       other == before.spelling_of(typed) or after.programs.get(other) == before.programs.get(other)
     }
@@ -51,13 +55,21 @@ pub fn edited(contents: [u8], typed: Name, request: Edit) -> List<u8> {
   // It's only refused if the file can't be read, or no layout could hold the outcome.
   claim if decode(contents) returns before {
     every wanted: Memory {
-      if is_outcome(before.memory, before.memory.spelling_of(typed), request, wanted) { succeeds }
+      if is_outcome(
+        before.catalog.memory,
+        before.catalog.memory.spelling_of(typed),
+        request,
+        wanted,
+      ) {
+        succeeds
+      }
     }
   }
 
   file = decode(contents)
-  name = file.memory.spelling_of(typed)
-  encode(MemoryFile { memory: apply(file.memory, name, request), log: file.log })
+  name = file.catalog.memory.spelling_of(typed)
+  memory = apply(file.catalog.memory, name, request)
+  encode(MemoryFile { catalog: Catalog(memory, file.catalog.shelf), log: file.log })
 }
 
 // The file's new contents, and the number that the new firing has in them.
@@ -76,12 +88,12 @@ pub fn with_firing(contents: [u8], date: Date, typed: Name, readings: Readings) 
   claim if succeeds { result.contents.starts_with(contents) }
   claim if succeeds {
     (before, after) = (decode(contents), decode(result.contents))
-    after.memory == before.memory and after.log.starts_with(before.log)
+    after.catalog == before.catalog and after.log.starts_with(before.log)
   }
 
   // The earlier firings read back as before, and the new one comes last, with the program's steps.
   claim if succeeds {
-    memory = decode(contents).memory
+    memory = decode(contents).catalog.memory
     name = memory.spelling_of(typed)
     earlier = decode_log(decode(contents).log).firings
     all = decode_log(decode(result.contents).log).firings
@@ -97,23 +109,26 @@ pub fn with_firing(contents: [u8], date: Date, typed: Name, readings: Readings) 
   claim if decode(contents) returns file {
     every written: List<Firing> {
       if file.log == log_bytes(written)
-          and file.memory.programs.has(file.memory.spelling_of(typed)) {
+          and file.catalog.memory.programs.has(file.catalog.memory.spelling_of(typed)) {
         succeeds and result.number == written.size + 1
       }
     }
   }
 
   file = decode(contents)
-  name = file.memory.spelling_of(typed)
-  steps = file.memory.programs.get(name) else fail BadEdit.no_program(name)
+  name = file.catalog.memory.spelling_of(typed)
+  steps = file.catalog.memory.programs.get(name) else fail BadEdit.no_program(name)
   firing = Firing { date, name, steps, readings }
-  updated = contents + encode_firing(firing)
-  prove updated == file_bytes(file.memory, file.log + record_bytes(firing))
+  record = encode_firing(firing)
+  updated = contents + record
+  prove updated == file_bytes(file.catalog, file.log + record_bytes(firing))
 
-  // A record that was cut short can take the new one's bytes for its own, if its checksum happens
-  // to match them.
-  earlier = decode_log(file.log).firings
+  // A record or a shelf that was cut short can take the new record's bytes for its own, if its
+  // checksum happens to match them.
   log = decode(updated).log
+  if log.size != file.log.size + record.size { fail LogBlocked {} }
+
+  earlier = decode_log(file.log).firings
   all = decode_log(log).firings
   prove if file.log == log_bytes(earlier) { all == earlier + [firing] } by {
     log_with_one_more(earlier, firing)
@@ -131,15 +146,17 @@ spec fn memory_bytes(limits: Limits, slots: [Slot], starts: Map<Name, Link>) -> 
   body + checksum_bytes(body)
 }
 
-spec fn file_bytes(memory: Memory, log: [u8]) -> List<u8> {
-  memory_bytes(memory.limits, memory.slots, memory.starts) + log
+spec fn file_bytes(catalog: Catalog, log: [u8]) -> List<u8> {
+  memory = catalog.memory
+  memory_bytes(memory.limits, memory.slots, memory.starts) + shelf_bytes(catalog.shelf) + log
 }
 
 pub fn encode(file: MemoryFile) -> List<u8> {
+  proved require begins_no_shelf(file.log)
   claim decode(result) == file
-  claim result == file_bytes(file.memory, file.log)
+  claim result == file_bytes(file.catalog, file.log)
 
-  contents = encode_memory(file.memory) + file.log
+  contents = encode_memory(file.catalog.memory) + encode_shelf(file.catalog.shelf) + file.log
 
   // The claims only cover calls that return, so this also shows that reading won't panic.
   if not decodes_as(contents, file) { panic("the new file wouldn't read back as it was written") }
@@ -147,7 +164,7 @@ pub fn encode(file: MemoryFile) -> List<u8> {
 }
 
 fn decodes_as(contents: [u8], file: MemoryFile) -> Bool {
-  claim if contents == file_bytes(file.memory, file.log) { result }
+  claim if begins_no_shelf(file.log) and contents == file_bytes(file.catalog, file.log) { result }
 
   read_back = decode(contents) catch _ { return false }
   read_back == file
@@ -166,10 +183,13 @@ fn encode_memory(memory: Memory) -> List<u8> {
 }
 
 pub fn decode(contents: [u8]) -> MemoryFile fails Unreadable {
-  claim if succeeds { contents == file_bytes(result.memory, result.log) }
-  claim every memory: Memory, log: List<u8> {
-    if contents == file_bytes(memory, log) {
-      succeeds and result.memory == memory and result.log == log
+  claim if succeeds {
+    contents == file_bytes(result.catalog, result.log) and begins_no_shelf(result.log)
+  }
+
+  claim every catalog: Catalog, log: List<u8> {
+    if begins_no_shelf(log) and contents == file_bytes(catalog, log) {
+      succeeds and result.catalog == catalog and result.log == log
     }
   }
 
@@ -185,12 +205,12 @@ pub fn decode(contents: [u8]) -> MemoryFile fails Unreadable {
 
 fn read_file(contents: [u8]) -> MemoryFile {
   claim if succeeds and contents.starts_with(magic) {
-    contents == file_bytes(result.memory, result.log)
+    contents == file_bytes(result.catalog, result.log) and begins_no_shelf(result.log)
   }
 
-  claim every memory: Memory, log: List<u8> {
-    if contents == file_bytes(memory, log) {
-      succeeds and result.memory == memory and result.log == log
+  claim every catalog: Catalog, log: List<u8> {
+    if begins_no_shelf(log) and contents == file_bytes(catalog, log) {
+      succeeds and result.catalog == catalog and result.log == log
     }
   }
 
@@ -203,17 +223,19 @@ fn read_file(contents: [u8]) -> MemoryFile {
 
   limits = read_limits(edit input)
   slots = read_slots(edit input)
-  prove every memory: Memory, log: List<u8> {
-    if contents == file_bytes(memory, log) {
-      limits == memory.limits
-        and slots == memory.slots
-        and input.rest.starts_with(starts_bytes(memory.starts))
+  prove every catalog: Catalog, log: List<u8> {
+    if contents == file_bytes(catalog, log) {
+      limits == catalog.memory.limits
+        and slots == catalog.memory.slots
+        and input.rest.starts_with(starts_bytes(catalog.memory.starts))
     }
   }
 
   starts = read_starts(edit input)
   read_checksum(edit input, contents)
-  MemoryFile { memory: unpack(limits, slots, starts), log: input.rest }
+  memory = unpack(limits, slots, starts)
+  (shelf, log) = split_shelf(input.rest)
+  MemoryFile { catalog: Catalog(memory, shelf), log }
 }
 
 spec fn limits_bytes(limits: Limits) -> List<u8> {

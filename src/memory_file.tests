@@ -18,7 +18,7 @@ test "the bytes are as FORMAT.md says" {
   programs["a"] = [:ramp(600, 100), :hold(30)]
   programs["ş"] = [:hold(30)]
   packed = pack(Limits { max_steps: 32, max_celsius: 1300 }, programs)
-  expect encode(MemoryFile { memory: packed, log: [1, 2] }) == sample() + [1, 2]
+  expect encode(MemoryFile { catalog: Catalog(packed), log: [1, 2] }) == sample() + [1, 2]
 }
 
 test "any memory and log read back" (programs: Programs, log: List<u8>) {
@@ -29,9 +29,82 @@ test "any memory and log read back" (programs: Programs, log: List<u8>) {
     return
   }
 
-  file = MemoryFile { memory: packed, log }
-  expect decode(encode(file)).memory.programs.keys() == programs.keys()
+  file = MemoryFile { catalog: Catalog(packed), log }
+  expect decode(encode(file)).catalog.memory.programs.keys() == programs.keys()
   expect decode(encode(file)) == file
+}
+
+// Writes a shelf by hand. This adds the markers and the checksum.
+fn shelf_of(hex: Str) -> List<u8> {
+  marker = codec.from_hex("ff53484c46ff") else panic("bad hex")
+  var record = concat([marker, codec.from_hex(hex.replace(" ", "")) else panic("bad hex")])
+  put_checksum(edit record)
+  record + marker
+}
+
+// "c" ramps to 600 °C at 100 °C/h and holds for 5 minutes. "ç" has no steps.
+fn sample_shelf() -> List<u8> { shelf_of("02  0163 02 5202580064 4800050000  02c3a7 00") }
+
+test "the shelf's bytes are as FORMAT.md says" {
+  var shelf = Programs()
+  shelf["c"] = [:ramp(600, 100), :hold(5)]
+  shelf["ç"] = []
+  file = MemoryFile { catalog: Catalog(decode(sample()).catalog.memory, shelf), log: [1, 2] }
+  expect encode(file) == sample() + sample_shelf() + [1, 2]
+}
+
+test "any shelf reads back, in order" (shelf: Programs, log: List<u8>) {
+  empty = pack(Limits { max_steps: 255, max_celsius: 65535 }, Programs())
+  catalog = Catalog(empty, shelf) catch :too_long(_, _, _) | :shelf_full { return }
+  file = MemoryFile { catalog, log }
+  expect decode(encode(file)).catalog.shelf.keys() == shelf.keys()
+  expect decode(encode(file)) == file
+}
+
+// Expects bytes that follow the memory to give no program, and an edit to keep them.
+fn expect_kept_as_damage(damage: [u8]) {
+  contents = concat([sample(), damage])
+  expect decode(contents) == MemoryFile { catalog: decode(sample()).catalog, log: damage }
+  expect edited(contents, "a", :remove) == concat([edited(sample(), "a", :remove), damage])
+}
+
+test "a shelf with any changed byte gives no steps, and is kept" {
+  for at in 0..sample_shelf().size {
+    for flipped in 1..=255 {
+      var damaged = sample_shelf()
+      damaged[at] ^= u8(flipped)
+      expect_kept_as_damage(damaged)
+    }
+  }
+}
+
+test "a shelf that's cut short gives no steps, and hides no firing after it" (firing: Firing) {
+  for size in 0..sample_shelf().size {
+    log = concat([sample_shelf()[..size], encode_firing(firing)])
+    expect_kept_as_damage(log)
+    expect decode_log(log).firings == [firing]
+  }
+}
+
+test "a malformed shelf is damage, even with a good checksum" {
+  hex = each(
+    "00",                      // no programs
+    "02  0163 00  0163 00",    // a repeated name
+    "02  0163 00",             // fewer programs than it says
+    "01  0163 01 5202580000",  // a rate of 0
+  )
+  expect_kept_as_damage(shelf_of(hex))
+}
+
+test "a whole shelf that breaks the rules is refused" {
+  expect decode(sample() + shelf_of("01  0161 00")) fails :unfit(:loaded_and_shelved("a"))
+  expect decode(sample() + shelf_of("01  0163 01 5205150064")) fails :unfit(
+    :too_hot("c", 1301, 1300)
+  )
+  expect decode(sample() + shelf_of("01  0163 21 {"4800010000".repeat(33)}")) fails :unfit(
+    :too_long("c", 33, 32)
+  )
+  expect decode(sample() + sample_shelf() + shelf_of("01  0164 00")) fails :damaged
 }
 
 test "an edit repacks forward jumps, repeated endings and unused slots, and keeps the log" {
