@@ -1,4 +1,5 @@
 // All of a file's programs: those that are loaded in the controller, and those on the shelf.
+import unicode
 import ./memory {
   Limits, Memory, Name, Programs, Unfit, check_temperature, max_shelved, stay_at_or_below,
 }
@@ -44,4 +45,21 @@ pub fn Catalog.get(self, name: Name) -> Program? {
 
   if @memory.programs.get(name) is some(steps) { return Program { place: :loaded, steps } }
   Program { place: :shelved, steps: try @shelf.get(name) }
+}
+
+pub fn Catalog.has(self, name: Name) -> Bool { @memory.programs.has(name) or @shelf.has(name) }
+
+// Returns a name as this catalog spells it, since some keyboards send ş as one character and some
+// as two. A name that no program has is returned as it is.
+pub fn Catalog.spelling_of(self, typed: Name) -> Name {
+  claim if @has(typed) { result == typed }
+  claim unicode.nfc(result) == unicode.nfc(typed)
+  claim every name: Name {
+    if @has(name) and unicode.nfc(name) == unicode.nfc(typed) { @has(result) }
+  }
+
+  if @has(typed) { return typed }
+  wanted = unicode.nfc(typed)
+  names = @memory.programs.keys() + @shelf.keys()
+  names.first_where(name => unicode.nfc(name) == wanted) else typed
 }

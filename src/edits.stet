@@ -1,23 +1,33 @@
 // Edits are made to a program's own list of steps, and never to the slots that it may share.
-import ./memory { Memory, Name, pack }
+import ./catalog { Catalog, Place, Program }
+import ./memory { Name, Programs, pack }
 import ./steps { Step }
 
 // Steps are numbered from 1.
 pub type Edit =
   | add(List<Step>)
+  | draft(List<Step>)
   | replace(List<Step>)
   | remove
+  | shelve
+  | load
   | insert(number: Int, Step)
   | change(number: Int, Step)
   | delete(number: Int)
 
-pub type BadEdit = name_taken(Name) | no_program(Name) | no_step(number: Int, step_count: Size)
+pub type BadEdit =
+  | name_taken(Name)
+  | no_program(Name)
+  | already_there(Name, Place)
+  | no_step(number: Int, step_count: Size)
 
 pub BadEdit is Shown {
   fn text(self) -> Text {
     match self {
       :name_taken(name) => "there's already a program named \"{name}\""
       :no_program(name) => "there's no program named \"{name}\""
+      :already_there(name, :loaded) => "\"{name}\" is already loaded"
+      :already_there(name, :shelved) => "\"{name}\" is already on the shelf"
       :no_step(number, step_count) =>
         "there's no step {number} in a program of {step_count.with_noun("step")}"
     }
@@ -25,11 +35,24 @@ pub BadEdit is Shown {
 }
 
 // Whether `after` is what the edit asks for. A program that doesn't exist is none.
-spec fn is_as_asked(request: Edit, before: List<Step>?, after: List<Step>?) -> Bool {
-  was = before else return request is :add(steps) and after == steps
-  now = after else return request is :remove
+spec fn is_as_asked(request: Edit, before: Program?, after: Program?) -> Bool {
+  now = after else return request is :remove and before is not none
+  was = before else return match request {
+    :add(steps) => now.place == :loaded and now.steps == steps
+    :draft(steps) => now.place == :shelved and now.steps == steps
+    else => false
+  }
+
   match request {
-    :add(_) | :remove => false
+    :shelve => was.place == :loaded and now.place == :shelved and now.steps == was.steps
+    :load => was.place == :shelved and now.place == :loaded and now.steps == was.steps
+    else => now.place == was.place and are_steps_as_asked(request, was.steps, now.steps)
+  }
+}
+
+spec fn are_steps_as_asked(request: Edit, was: [Step], now: [Step]) -> Bool {
+  match request {
+    :add(_) | :draft(_) | :remove | :shelve | :load => false
     :replace(steps) => now == steps
     :insert(n, step) => 1 <= n <= was.size + 1 and now == was[..n - 1] + [step] + was[n - 1..]
     :change(n, step) => 1 <= n <= was.size and now == was[..n - 1] + [step] + was[n..]
@@ -37,58 +60,69 @@ spec fn is_as_asked(request: Edit, before: List<Step>?, after: List<Step>?) -> B
   }
 }
 
-pub spec fn is_outcome(before: Memory, name: Name, request: Edit, after: Memory) -> Bool {
-  after.limits == before.limits
-    and is_as_asked(request, before.programs.get(name), after.programs.get(name))
-    and every other: Name {
-      other == name or after.programs.get(other) == before.programs.get(other)
-    }
+pub spec fn is_outcome(before: Catalog, name: Name, request: Edit, after: Catalog) -> Bool {
+  after.memory.limits == before.memory.limits
+    and is_as_asked(request, before.get(name), after.get(name))
+    and every other: Name { other == name or after.get(other) == before.get(other) }
 }
 
-pub fn apply(memory: Memory, name: Name, request: Edit) -> Memory {
-  // Nobody else's program changes, appears or disappears.
+pub fn apply(catalog: Catalog, name: Name, request: Edit) -> Catalog {
+  // Nobody else's program changes, moves, appears or disappears.
   claim if succeeds {
-    every other: Name {
-      other == name or result.programs.get(other) == memory.programs.get(other)
-    }
+    every other: Name { other == name or result.get(other) == catalog.get(other) }
   }
 
-  claim if succeeds {
-    is_as_asked(request, memory.programs.get(name), result.programs.get(name))
+  claim if succeeds { is_as_asked(request, catalog.get(name), result.get(name)) }
+  claim if succeeds { result.memory.limits == catalog.memory.limits }
+
+  // It's accepted if the controller, in any layout, and the shelf could hold the outcome.
+  claim every wanted: Catalog {
+    if is_outcome(catalog, name, request, wanted) { succeeds }
   }
 
-  claim if succeeds { result.limits == memory.limits }
-
-  // It's accepted if the controller could hold the outcome, in any layout.
-  claim every wanted: Memory {
-    if is_outcome(memory, name, request, wanted) { succeeds }
+  before = catalog.get(name)
+  after = revised(name, before, request)
+  memory = if before?.place == :loaded or after?.place == :loaded {
+    pack(catalog.memory.limits, updated(catalog.memory.programs, :loaded, name, after))
+  } else {
+    catalog.memory
   }
 
-  var programs = copy memory.programs
-  if revised(name, programs.get(name), request) is some(steps) {
-    programs[name] = steps
+  Catalog(memory, updated(catalog.shelf, :shelved, name, after))
+}
+
+// Returns the programs that are in one place, once `name` has become `program`.
+fn updated(before: Programs, place: Place, name: Name, program: Program?) -> Programs {
+  var programs = copy before
+  if program is some(now) and now.place == place {
+    programs[name] = now.steps
   } else {
     programs.retain((other, _) => other != name)
   }
 
-  pack(memory.limits, programs)
+  programs
 }
 
-fn revised(name: Name, before: List<Step>?, request: Edit) -> List<Step>? {
+fn revised(name: Name, before: Program?, request: Edit) -> Program? {
   claim if succeeds { is_as_asked(request, before, result) }
-  claim every after: List<Step>? {
+  claim every after: Program? {
     if is_as_asked(request, before, after) { succeeds and result == after }
   }
 
-  var steps = before else {
-    :add(new_steps) = request else fail BadEdit.no_program(name)
-    return new_steps
+  was = before else return match request {
+    :add(steps) => Program { place: :loaded, steps }
+    :draft(steps) => Program { place: :shelved, steps }
+    else => fail BadEdit.no_program(name)
   }
 
+  var place = was.place, steps = copy was.steps
   match request {
-    :add(_) => fail BadEdit.name_taken(name)
-    :replace(new_steps) => return new_steps
+    :add(_) | :draft(_) => fail BadEdit.name_taken(name)
+    :replace(new_steps) => steps = new_steps
     :remove => return none
+    :shelve if place == :loaded => place = :shelved
+    :load if place == :shelved => place = :loaded
+    :shelve | :load => fail BadEdit.already_there(name, place)
     :insert(number, step) if 1 <= number <= steps.size + 1 => steps.insert(number - 1, step)
     :change(number, step) if 1 <= number <= steps.size => steps[number - 1] = step
     :delete(number) if 1 <= number <= steps.size => _ = steps.remove(number - 1)
@@ -96,5 +130,5 @@ fn revised(name: Name, before: List<Step>?, request: Edit) -> List<Step>? {
       fail BadEdit.no_step(number, steps.size)
   }
 
-  steps
+  Program { place, steps }
 }

@@ -1,8 +1,8 @@
 // What the command prints about recorded firings.
 import unicode
+import ./catalog { Catalog }
 import ./firing_log { Firing }
 import ./matching { Outcome, match_firing }
-import ./memory { Memory }
 import ./steps { Celsius }
 import ./verdicts { Direction, drift, verdict }
 
@@ -38,7 +38,7 @@ fn list_rows(firings: [Firing], tolerance: Celsius) -> List<List<Text>> {
 }
 
 // Firings are numbered from 1.
-pub fn show(memory: Memory, firings: [Firing], number: Int, tolerance: Celsius) -> Text {
+pub fn show(catalog: Catalog, firings: [Firing], number: Int, tolerance: Celsius) -> Text {
   claim succeeds == (1 <= number <= firings.size)
 
   // The result depends on the firing's own steps, and not on the programs as they are now.
@@ -54,7 +54,7 @@ pub fn show(memory: Memory, firings: [Firing], number: Int, tolerance: Celsius) 
   var report =
     "Firing {number}: {firing.name} on {firing.date}, from {firing.readings[0].celsius} °C, "
   report.add("with a tolerance of {tolerance} °C\n")
-  if memory.programs.get(memory.spelling_of(firing.name)) != firing.steps {
+  if catalog.get(catalog.spelling_of(firing.name))?.steps != firing.steps {
     report.add("The program has since been changed or removed. These were its steps on the day.\n")
   }
 

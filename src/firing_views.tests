@@ -31,7 +31,7 @@ test "a firing whose readings stop early doesn't pass for a finished one" {
 }
 
 test "a step may be both behind and ahead, or have nothing to judge" {
-  empty = pack(Limits { max_steps: 1, max_celsius: 0 }, Programs())
+  empty = Catalog(pack(Limits { max_steps: 1, max_celsius: 0 }, Programs()))
   firing = firing_of([(0, 20), (6, 50), (30, 40), (36, 80), (42, 60), (48, 84)])
   expect show(empty, [firing], 1, 15) == """
     Firing 1: a on 2027-01-05, from 20 °C, with a tolerance of 15 °C
@@ -74,7 +74,7 @@ test "each step's row agrees with its readings and with the result" (errors: [Mi
     if errors[at] != :missing { pairs.push((minute, celsius + errors[at].degrees)) }
   }
 
-  empty = pack(Limits { max_steps: 1, max_celsius: 0 }, Programs())
+  empty = Catalog(pack(Limits { max_steps: 1, max_celsius: 0 }, Programs()))
   report = show(empty, [firing_of(pairs)], 1, 15)
   for (row, during) in [("ramp to 120 °C at 100 °C/h", 0), ("hold for 30 min", 2)] {
     taken = errors[during..during + 2].filter(error => error != :missing)
@@ -97,7 +97,7 @@ test "each step's row agrees with its readings and with the result" (errors: [Mi
 }
 
 test "any firing that a log can hold is reported" (firing: Firing, tolerance: Celsius) {
-  empty = pack(Limits { max_steps: 1, max_celsius: 0 }, Programs())
+  empty = Catalog(pack(Limits { max_steps: 1, max_celsius: 0 }, Programs()))
   expect show(empty, [firing], 1, tolerance).lines().size >= 4 + firing.steps.size
   expect list([firing], tolerance).lines().size == 2
 }

@@ -9,7 +9,7 @@ import ./catalog { Catalog }
 import ./edits { Edit }
 import ./firing_log { Firing, decode_log }
 import ./firing_views { NoFiring }
-import ./memory { Limits, Memory, Name, Programs, SlotCount, pack }
+import ./memory { Limits, Name, Programs, SlotCount, pack }
 import ./memory_file { LogBlocked, MemoryFile, Unreadable, decode, edited, encode, with_firing }
 import ./program_views
 import ./readings_csv { BadReadings, parse_readings }
@@ -20,17 +20,20 @@ import ./steps { Celsius, Step }
 data Options { file: cli.File, command: Command }
 
 type Command =
-  | new(NewOptions)                                // make an empty memory file
-  | list                                           // list the programs
-  | show(name: Name)                               // show a program's steps, and who shares them
-  | add(name: Name, steps: Steps)                  // add a program
-  | replace(name: Name, steps: Steps)              // replace all of a program's steps
-  | remove(name: Name)                             // remove a program
-  | insert(name: Name, number: Int, step: Step)    // insert a step, which gets that number
-  | change(name: Name, number: Int, step: Step)    // change a step
-  | delete(name: Name, number: Int)                // delete a step
-  | firings(MatchOptions)                          // list the firings, and how they went
-  | firing(number: Int, MatchOptions)              // compare a firing with its steps
+  | new(NewOptions)  // make an empty memory file
+  | list  // list the loaded programs
+  | show(name: Name)  // show a program's steps, and who shares them
+  | add(name: Name, steps: Steps)  // add a program
+  | draft(name: Name, steps: Steps)  // add a program to the shelf
+  | shelve(name: Name)  // move a program to the shelf, where it takes no slots
+  | load(name: Name)  // move a program from the shelf into the controller
+  | replace(name: Name, steps: Steps)  // replace all of a program's steps
+  | remove(name: Name)  // remove a program
+  | insert(name: Name, number: Int, step: Step)  // insert a step, which gets that number
+  | change(name: Name, number: Int, step: Step)  // change a step
+  | delete(name: Name, number: Int)  // delete a step
+  | firings(MatchOptions)  // list the firings, and how they went
+  | firing(number: Int, MatchOptions)  // compare a firing with its steps
   | record(name: Name, date: Date, csv: cli.File)  // log a firing, from columns minute,celsius
 
 data NewOptions {
@@ -50,7 +53,7 @@ Options is cli.Cli { file as "FILE", command as "COMMAND" }
 claim never uses files except [files.read, io.save_new, io.update]
 claim never uses io.update except [update]
 
-fn load(path: Path) -> MemoryFile { decode(io.read(path)) }
+fn open(path: Path) -> MemoryFile { decode(io.read(path)) }
 
 fn create(path: Path, options: NewOptions) -> Text {
   limits = Limits { max_steps: options.max_steps, max_celsius: options.max_celsius }
@@ -80,15 +83,12 @@ fn update<E>(path: Path, change: readonly fn([u8]) -> Update fails E) -> Text {
 fn successor(_before: [u8], take after: List<u8>) -> List<u8> {
   proved require decode(after).catalog.memory.limits == decode(_before).catalog.memory.limits
   proved require decode(after).log.starts_with(decode(_before).log)
-  proved require differ_in_one_at_most(
-    decode(_before).catalog.memory.programs,
-    decode(after).catalog.memory.programs,
-  )
+  proved require differ_in_one_at_most(decode(_before).catalog, decode(after).catalog)
 
   after
 }
 
-spec fn differ_in_one_at_most(before: Programs, after: Programs) -> Bool {
+spec fn differ_in_one_at_most(before: Catalog, after: Catalog) -> Bool {
   every a: Name, b: Name {
     if before.get(a) != after.get(a) and before.get(b) != after.get(b) { a == b }
   }
@@ -97,7 +97,8 @@ spec fn differ_in_one_at_most(before: Programs, after: Programs) -> Bool {
 fn save_edit(path: Path, name: Name, request: Edit) -> Text {
   update(path, found => {
     contents = edited(found, name, request)
-    message = program_views.usage(decode(contents).catalog.memory)
+    after = decode(contents).catalog
+    message = program_views.shelf_notice(after, name) + program_views.usage(after.memory)
     Update { contents, message }
   })
 }
@@ -113,10 +114,10 @@ fn record(path: Path, name: Name, date: Date, csv_path: Path) -> Text {
 // What to print, and how much of the log had to be left out of it.
 data Output { text: Text, damaged_bytes: Size = 0 }
 
-fn view_log<E>(path: Path, view: fn(Memory, [Firing]) -> Text fails E) -> Output {
-  file = load(path)
+fn view_log<E>(path: Path, view: fn(Catalog, [Firing]) -> Text fails E) -> Output {
+  file = open(path)
   log = decode_log(file.log)
-  Output { text: view(file.catalog.memory, log.firings), damaged_bytes: log.damaged_bytes }
+  Output { text: view(file.catalog, log.firings), damaged_bytes: log.damaged_bytes }
 }
 
 fn run(path: Path, command: Command) -> Output {
@@ -128,9 +129,12 @@ fn run(path: Path, command: Command) -> Output {
 
   text = match command {
     :new(options) => create(path, options)
-    :list => program_views.list(load(path).catalog.memory)
-    :show(name) => program_views.show(load(path).catalog.memory, name)
+    :list => program_views.list(open(path).catalog.memory)
+    :show(name) => program_views.show(open(path).catalog, name)
     :add(name, new_steps) => save_edit(path, name, :add(new_steps))
+    :draft(name, new_steps) => save_edit(path, name, :draft(new_steps))
+    :shelve(name) => save_edit(path, name, :shelve)
+    :load(name) => save_edit(path, name, :load)
     :replace(name, new_steps) => save_edit(path, name, :replace(new_steps))
     :remove(name) => save_edit(path, name, :remove)
     :insert(name, number, step) => save_edit(path, name, :insert(number, step))

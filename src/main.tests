@@ -90,9 +90,9 @@ test "each editing command leaves the tiles' steps alone" with scenarios {
 }
 
 fn saved_steps(name: Str) -> Text {
-  saved = decode(read_file_bytes("k") else panic("k exists")).catalog.memory
-  program = saved.programs.get(name) else return "missing"
-  program.map(step => "{step}").join(" ")
+  saved = decode(read_file_bytes("k") else panic("k exists")).catalog
+  program = saved.get(name) else return "missing"
+  program.steps.map(step => "{step}").join(" ")
 }
 
 test "an edit that can't be made changes nothing" with scenarios {
@@ -136,6 +136,9 @@ table Use | arguments: Str {
   list    | "list"
   show    | "show NAME"
   add     | "add NAME hold:1"
+  draft   | "draft NAME hold:1"
+  shelve  | "shelve NAME"
+  load    | "load NAME"
   replace | "replace NAME hold:2"
   remove  | "remove NAME"
   insert  | "insert NAME 1 hold:1"
@@ -168,6 +171,89 @@ test "no command's outcome depends on how a name's accents are typed" (
         stderr: unicode.nfc(varied.stderr),
       } == steady
     }
+  })
+}
+
+test "a shelved program is out of the list, and the file is as it was once it's loaded again"
+    with scenarios {
+  with_kiln(() => {
+    _ = output_of("k record Çini 2027-01-05 slow.csv")
+    before = read_file_bytes("k")
+    usage = "Slots in use: 3 of 8. Temperature limit: 1100 °C.\n"
+    expect output_of("k shelve C\u{327}ini") == "Çini is on the shelf.\n{usage}"
+    expect output_of("k list") == "Program  Steps  Shared\nBisküvi      3       0\n{usage}"
+    expect output_of("k show Çini") == """
+      Çini is on the shelf.
+      Step  Does
+         1  ramp to 600 °C at 100 °C/h
+         2  ramp to 900 °C at 150 °C/h
+         3  hold for 10 min
+         4  ramp to 100 °C at 80 °C/h
+
+      """
+    expect output_of("k load Çini") == "Slots in use: 5 of 8. Temperature limit: 1100 °C.\n"
+    expect read_file_bytes("k") == before
+  })
+}
+
+test "an edit of a shelved program says where it is, and doesn't load it" with scenarios {
+  notice = "Sır is on the shelf.\n"
+  (arguments, first_line, expected) = each(
+    ("replace Sır hold:5", notice, "hold:5"),
+    ("insert Sır 2 hold:5", notice, "hold:1 hold:5 hold:2"),
+    ("change Sır 2 hold:5", notice, "hold:1 hold:5"),
+    ("delete Sır 1", notice, "hold:2"),
+    ("remove Sır", "", "missing"),
+  )
+  with_kiln(() => {
+    usage = "Slots in use: 5 of 8. Temperature limit: 1100 °C.\n"
+    expect output_of("k draft Sır hold:1 hold:2") == notice + usage
+    expect output_of("k {arguments}") == first_line + usage
+    expect saved_steps("Sır") == expected
+  })
+}
+
+test "a name is one program's, and only moves to where it isn't" with scenarios {
+  with_kiln(() => {
+    _ = output_of("k shelve Çini")
+    expect_failure("k shelve Çini", 1, `"Çini" is already on the shelf`)
+    expect_failure("k load Bisküvi", 1, `"Bisküvi" is already loaded`)
+    for verb in ["shelve", "load"] {
+      expect_failure("k {verb} Sır", 1, `there's no program named "Sır"`)
+    }
+
+    for verb in ["add", "draft"] {
+      expect_failure("k {verb} C\u{327}ini hold:1", 1, `there's already a program named "Çini"`)
+      expect_failure("k {verb} Bisküvi hold:1", 1, `there's already a program named "Bisküvi"`)
+    }
+  })
+}
+
+test "the shelf refuses a program that the controller couldn't hold alone" with scenarios {
+  too_hot = `refused: "Sır" goes to 1101 °C, and the controller's limit is 1100 °C`
+  too_long = `refused: "Sır" needs 9 step slots by itself, and the controller has 8`
+  with_kiln(() => {
+    expect_failure("k draft Sır ramp:1101@100", 1, too_hot)
+    expect_failure("k draft Sır{" hold:1".repeat(9)}", 1, too_long)
+    _ = output_of("k draft Sır{" ramp:1100@100".repeat(8)}")
+    expect_failure("k change Sır 8 ramp:1101@100", 1, too_hot)
+    expect_failure("k insert Sır 1 hold:1", 1, too_long)
+  })
+}
+
+test "a shelved program can be recorded, and only an edit makes it changed" with scenarios {
+  with_kiln(() => {
+    _ = output_of("k record Çini 2027-01-05 slow.csv")
+    report = output_of("k firing 1")
+
+    _ = output_of("k shelve Çini")
+    expect output_of("k firing 1") == report
+    expect output_of("k record Çini 2027-01-05 slow.csv") == "Recorded firing 2.\n"
+    expect output_of("k firing 2") == report.replace("Firing 1", "Firing 2")
+    expect output_of("k show Çini").starts_with("Çini is on the shelf.\n")
+
+    _ = output_of("k delete Çini 1")
+    expect output_of("k firing 1").contains("has since been changed or removed")
   })
 }
 
@@ -373,6 +459,9 @@ table Concurrent | arguments: Str {
   add            | "k add Sır ramp:1050@120 hold:10 ramp:100@80"
   change         | "k change Bisküvi 2 hold:45"
   remove         | "k remove Bisküvi"
+  shelve         | "k shelve Bisküvi"
+  draft          | "k draft Sır hold:1"
+  load           | "k load Karo"
   record         | "k record Bisküvi 2027-01-05 slow.csv"
   add_too_many   | "k add Kupa hold:1 hold:2 hold:3"  // This fits, but not as well as `add`.
 }
@@ -381,7 +470,10 @@ test "two commands at once act as if one ran after the other" (
   first: Concurrent,
   second: Concurrent,
 ) with scenarios {
-  with_kiln(() => check_concurrent(first.arguments, second.arguments))
+  with_kiln(() => {
+    _ = output_of("k draft Karo hold:7")
+    check_concurrent(first.arguments, second.arguments)
+  })
 }
 
 // The controller takes no lock. What it appends just before the new file takes the old one's place
@@ -420,4 +512,13 @@ test "whatever fails, the file is the old one or the new one" with scenarios {
     "k record Çini 2027-01-05 slow.csv",
   )
   with_kiln(() => check_all_or_nothing(arguments))
+}
+
+test "whatever fails, a program that's being moved is in just one place" with scenarios {
+  arguments = each("k shelve Çini", "k load Karo", "k draft Sır hold:1")
+  with_kiln(() => {
+    _ = output_of("k draft Karo hold:7")
+    _ = output_of("k record Çini 2027-01-05 slow.csv")
+    check_all_or_nothing(arguments)
+  })
 }

@@ -1,5 +1,4 @@
 // A set of named programs that the controller can hold and run.
-import unicode
 import ./slots {
   BadLink, Link, Slot, follow, has_no_repeats, has_twin, holds_ending_of, links_stay_inside,
   needed_slot_has_twin, runs, store, twins_need_as_many_slots,
@@ -74,19 +73,6 @@ pub Unfit is Shown {
       :loaded_and_shelved(name) => "\"{name}\" is both loaded and on the shelf"
     }
   }
-}
-
-// Returns a name as this memory spells it, since some keyboards send ş as one character and some as
-// two. A name that no program has is returned as it is.
-pub fn Memory.spelling_of(self, typed: Name) -> Name {
-  claim if @programs.has(typed) { result == typed }
-  claim unicode.nfc(result) == unicode.nfc(typed)
-  claim every name, _ in @programs {
-    if unicode.nfc(name) == unicode.nfc(typed) { @programs.has(result) }
-  }
-
-  if @programs.has(typed) { return typed }
-  @programs.keys().first_where(name => unicode.nfc(name) == unicode.nfc(typed)) else typed
 }
 
 spec fn wastes_no_slot(slots: [Slot], programs: Programs) -> Bool {

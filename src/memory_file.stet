@@ -40,36 +40,27 @@ pub fn edited(contents: [u8], typed: Name, request: Edit) -> List<u8> {
   claim if succeeds {
     (before, after) = (decode(contents), decode(result))
     after.log == before.log
-      and after.catalog.memory
-        == apply(before.catalog.memory, before.catalog.memory.spelling_of(typed), request)
+      and after.catalog == apply(before.catalog, before.catalog.spelling_of(typed), request)
   }
 
-  // In the saved bytes too, nobody else's program changes.
+  // In the saved bytes too, nobody else's program changes or moves.
   claim if succeeds {
-    (before, after) = (decode(contents).catalog.memory, decode(result).catalog.memory)
-    after.limits == before.limits and every other: Name {
-      other == before.spelling_of(typed) or after.programs.get(other) == before.programs.get(other)
+    (before, after) = (decode(contents).catalog, decode(result).catalog)
+    after.memory.limits == before.memory.limits and every other: Name {
+      other == before.spelling_of(typed) or after.get(other) == before.get(other)
     }
   }
 
   // It's only refused if the file can't be read, or no layout could hold the outcome.
   claim if decode(contents) returns before {
-    every wanted: Memory {
-      if is_outcome(
-        before.catalog.memory,
-        before.catalog.memory.spelling_of(typed),
-        request,
-        wanted,
-      ) {
-        succeeds
-      }
+    every wanted: Catalog {
+      if is_outcome(before.catalog, before.catalog.spelling_of(typed), request, wanted) { succeeds }
     }
   }
 
   file = decode(contents)
-  name = file.catalog.memory.spelling_of(typed)
-  memory = apply(file.catalog.memory, name, request)
-  encode(MemoryFile { catalog: Catalog(memory, file.catalog.shelf), log: file.log })
+  name = file.catalog.spelling_of(typed)
+  encode(MemoryFile { catalog: apply(file.catalog, name, request), log: file.log })
 }
 
 // The file's new contents, and the number that the new firing has in them.
@@ -93,8 +84,8 @@ pub fn with_firing(contents: [u8], date: Date, typed: Name, readings: Readings) 
 
   // The earlier firings read back as before, and the new one comes last, with the program's steps.
   claim if succeeds {
-    memory = decode(contents).catalog.memory
-    name = memory.spelling_of(typed)
+    catalog = decode(contents).catalog
+    name = catalog.spelling_of(typed)
     earlier = decode_log(decode(contents).log).firings
     all = decode_log(decode(result.contents).log).firings
     earlier.is_prefix_of(all)
@@ -102,23 +93,22 @@ pub fn with_firing(contents: [u8], date: Date, typed: Name, readings: Readings) 
       and result.number == all.size
       and all.last() is some(added)
       and (added.date, added.name, added.readings) == (date, name, readings)
-      and added.steps == memory.programs.get(name)
+      and added.steps == catalog.get(name)?.steps
   }
 
   // If the log has no damage, a firing of any program is accepted, and gets the next number.
   claim if decode(contents) returns file {
     every written: List<Firing> {
-      if file.log == log_bytes(written)
-          and file.catalog.memory.programs.has(file.catalog.memory.spelling_of(typed)) {
+      if file.log == log_bytes(written) and file.catalog.has(file.catalog.spelling_of(typed)) {
         succeeds and result.number == written.size + 1
       }
     }
   }
 
   file = decode(contents)
-  name = file.catalog.memory.spelling_of(typed)
-  steps = file.catalog.memory.programs.get(name) else fail BadEdit.no_program(name)
-  firing = Firing { date, name, steps, readings }
+  name = file.catalog.spelling_of(typed)
+  program = file.catalog.get(name) else fail BadEdit.no_program(name)
+  firing = Firing { date, name, steps: program.steps, readings }
   record = encode_firing(firing)
   updated = contents + record
   prove updated == file_bytes(file.catalog, file.log + record_bytes(firing))

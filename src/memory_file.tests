@@ -113,6 +113,17 @@ test "an edit repacks forward jumps, repeated endings and unused slots, and keep
   expect edited(concat([untidy, "any log"]), "b", :remove) == concat([sample(), "any log"])
 }
 
+test "an edit on the shelf leaves even an untidy memory's bytes alone" {
+  untidy = file_of("01 20 0514  02 480063000001 48001e0000ff  01 016101")
+  expect edited(untidy, "c", :draft([:hold(5)])) == untidy + shelf_of("01  0163 01 4800050000")
+  expect edited(untidy + shelf_of("01  0163 00"), "c", :remove) == untidy
+}
+
+test "a name's own spelling on the shelf comes before another that's loaded" {
+  memory = file_of("01 20 0514  00  01 0373cca7ff")
+  expect edited(memory + shelf_of("01  02c59f 00"), "ş", :remove) == memory
+}
+
 test "a program is found even if the file spells ş as two characters" {
   expect edited(file_of("01 20 0514  00  01 0373cca7ff"), "ş", :remove)
     == file_of("01 20 0514  00  00")

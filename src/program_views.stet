@@ -1,7 +1,9 @@
-// What the command prints about a memory's programs.
+// What the command prints about a file's programs.
 import unicode
+import ./catalog { Catalog }
 import ./edits { BadEdit }
 import ./memory { Memory, Name }
+import ./steps { Step }
 
 pub fn usage(memory: Memory) -> Text {
   limits = memory.limits
@@ -21,10 +23,28 @@ pub fn list(memory: Memory) -> Text {
   unicode.format_table(rows, [:left, :right, :right]) + usage(memory)
 }
 
-pub fn show(memory: Memory, typed: Name) -> Text {
-  name = memory.spelling_of(typed)
-  if not memory.programs.has(name) { fail BadEdit.no_program(name) }
+// Says so if a program is on the shelf, so that nobody looks for it at the kiln.
+pub fn shelf_notice(catalog: Catalog, typed: Name) -> Text {
+  name = catalog.spelling_of(typed)
+  if catalog.shelf.has(name) { "{name} is on the shelf.\n" } else { "" }
+}
 
+pub fn show(catalog: Catalog, typed: Name) -> Text {
+  name = catalog.spelling_of(typed)
+  program = catalog.get(name) else fail BadEdit.no_program(name)
+  match program.place {
+    :loaded => slots_table(catalog.memory, name)
+    :shelved => shelf_notice(catalog, name) + steps_table(program.steps)
+  }
+}
+
+fn steps_table(steps: [Step]) -> Text {
+  var rows: List<List<Text>> = [["Step", "Does"]]
+  for index, step in steps { rows.push(["{index + 1}", step.description()]) }
+  unicode.format_table(rows, [:right, :left])
+}
+
+fn slots_table(memory: Memory, name: Name) -> Text {
   users = users_of_slots(memory)
   var rows: List<List<Text>> = [["Step", "Does", "Slot", "Shared with"]]
   for index, at in slots_of(memory, name) {

@@ -1,5 +1,4 @@
 import ./memory { Limits, Programs, pack }
-import ./steps { Step }
 
 // There are only two kinds of step, so that programs often end the same way.
 table Sample | step: Step {
@@ -26,7 +25,7 @@ test "a step is shown as shared with just the programs that have its whole endin
 
   for position, name in programs.keys() {
     program = programs[name]
-    rows = rows_of(show(packed, name))
+    rows = rows_of(show(Catalog(packed), name))
     expect rows.size == program.size
 
     var shared_count = 0
