@@ -13,6 +13,7 @@ import ./memory { Limits, Name, Programs, SlotCount, pack }
 import ./memory_file { LogBlocked, MemoryFile, Unreadable, decode, edited, encode, with_firing }
 import ./program_views
 import ./readings_csv { BadReadings, parse_readings }
+import ./shelf_record { has_damaged_shelf }
 import ./steps { Celsius, Step }
 
 // Edits the firing programs in a kiln controller's memory file, and checks its logged firings.
@@ -22,6 +23,7 @@ data Options { file: cli.File, command: Command }
 type Command =
   | new(NewOptions)  // make an empty memory file
   | list  // list the loaded programs
+  | shelf  // list the shelved programs, and the slots that each needs
   | show(name: Name)  // show a program's steps, and who shares them
   | add(name: Name, steps: Steps)  // add a program
   | draft(name: Name, steps: Steps)  // add a program to the shelf
@@ -111,25 +113,36 @@ fn record(path: Path, name: Name, date: Date, csv_path: Path) -> Text {
   })
 }
 
-// What to print, and how much of the log had to be left out of it.
-data Output { text: Text, damaged_bytes: Size = 0 }
+// What to print, and a warning if a damaged part of the file had to be left out of it.
+data Output { text: Text, warning: Text? = none }
+
+fn view_shelf(path: Path) -> Output {
+  file = open(path)
+  text = program_views.shelf(file.catalog)
+  if not has_damaged_shelf(file.log) { return Output { text } }
+  Output { text, warning: "skipped a damaged shelf, so programs may be missing" }
+}
 
 fn view_log<E>(path: Path, view: fn(Catalog, [Firing]) -> Text fails E) -> Output {
   file = open(path)
   log = decode_log(file.log)
-  Output { text: view(file.catalog, log.firings), damaged_bytes: log.damaged_bytes }
+  text = view(file.catalog, log.firings)
+  if log.damaged_bytes == 0 { return Output { text } }
+  skipped = log.damaged_bytes.with_noun("damaged byte")
+  Output { text, warning: "skipped {skipped} in the log, so a firing may be missing" }
 }
 
 fn run(path: Path, command: Command) -> Output {
   // A command saves at most once, so it can't stop halfway, and looking at the file never saves it.
   claim io.update.calls.size + io.save_new.calls.size <= 1
-  claim if command is :list | :show(_) | :firings(_) | :firing(_, _) {
+  claim if command is :list | :shelf | :show(_) | :firings(_) | :firing(_, _) {
     io.update never called and io.save_new never called
   }
 
   text = match command {
     :new(options) => create(path, options)
     :list => program_views.list(open(path).catalog.memory)
+    :shelf => return view_shelf(path)
     :show(name) => program_views.show(open(path).catalog, name)
     :add(name, new_steps) => save_edit(path, name, :add(new_steps))
     :draft(name, new_steps) => save_edit(path, name, :draft(new_steps))
@@ -154,7 +167,7 @@ fn run(path: Path, command: Command) -> Output {
 const refused: u8 = 1
 const bad_input: u8 = 2
 const output_lost: u8 = 3
-const log_damaged: u8 = 4
+const damage_skipped: u8 = 4
 
 fn report_error(exit_code: u8, message: Str) -> u8 {
   io.report(exit_code, "kiln: {system.unquoted_line(message)}")
@@ -178,10 +191,6 @@ fn main() -> u8 {
     return report_error(output_lost, "the output is incomplete: {e.text()}")
   }
 
-  if output.damaged_bytes > 0 {
-    skipped = output.damaged_bytes.with_noun("damaged byte")
-    return report_error(log_damaged, "skipped {skipped} in the log, so a firing may be missing")
-  }
-
+  if output.warning is some(warning) { return report_error(damage_skipped, warning) }
   0
 }

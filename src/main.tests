@@ -134,6 +134,7 @@ table Spelling | typed: Str {
 
 table Use | arguments: Str {
   list    | "list"
+  shelf   | "shelf"
   show    | "show NAME"
   add     | "add NAME hold:1"
   draft   | "draft NAME hold:1"
@@ -193,6 +194,70 @@ test "a shelved program is out of the list, and the file is as it was once it's 
       """
     expect output_of("k load Çini") == "Slots in use: 5 of 8. Temperature limit: 1100 °C.\n"
     expect read_file_bytes("k") == before
+  })
+}
+
+test "the shelf lists its programs in the order that they came, with what each needs"
+    with scenarios {
+  with_kiln(() => {
+    expect output_of("k shelf")
+      == "The shelf is empty.\nSlots in use: 5 of 8. Temperature limit: 1100 °C.\n"
+
+    _ = output_of("k draft Sır ramp:1040@60 hold:15 ramp:100@80")
+    _ = output_of("k shelve Çini")
+    _ = output_of("k draft Soğutma ramp:100@80")
+    _ = output_of("k change Sır 3 ramp:100@81")
+    expect output_of("k shelf") == """
+      Program  Steps  Needs
+      Sır          3      3
+      Çini         4      2
+      Soğutma      1      0
+      Slots in use: 3 of 8. Temperature limit: 1100 °C.
+
+      """
+  })
+}
+
+test "a damaged shelf is warned of, is kept by every save, and stops nothing else" with scenarios {
+  with_kiln(() => {
+    memory_size = (read_file_bytes("k") else panic("k exists")).size
+    _ = output_of("k draft Sır hold:1")
+    var damaged = read_file_bytes("k") else panic("k exists")
+    damaged[each(memory_size, memory_size + 14, damaged.size - 1)] ^= 1
+    write_file("k", damaged)
+
+    expect_failure("k load Sır", 1, `there's no program named "Sır"`)
+    for command in [
+      "shelve Çini",
+      "record Çini 2027-01-05 slow.csv",
+      "load Çini",
+      "remove Bisküvi",
+      "draft Karo hold:2",
+    ] {
+      _ = output_of("k {command}")
+      expect (read_file_bytes("k") else panic("k exists")).contains(damaged[memory_size..])
+    }
+
+    expect run_command("k shelf") == CommandResult {
+      exit_code: 4,
+      stdout: """
+        Program  Steps  Needs
+        Karo         1      1
+        Slots in use: 4 of 8. Temperature limit: 1100 °C.
+
+        """,
+      stderr: "kiln: skipped a damaged shelf, so programs may be missing\n",
+    }
+
+    expect run_command("k firing 1").stdout.ends_with("fell behind in step 2, at 6:40\n")
+  })
+}
+
+test "a damaged log isn't taken for a damaged shelf" with scenarios {
+  with_kiln(() => {
+    empty = output_of("k shelf")
+    write_file("k", concat([read_file_bytes("k") else panic("k exists"), each("FIRE!", "junk")]))
+    expect output_of("k shelf") == empty
   })
 }
 

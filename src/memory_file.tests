@@ -1,5 +1,7 @@
 import codec
 import ./memory { Programs, pack }
+import ./firing_log { Reading }
+import ./shelf_record { has_damaged_shelf }
 
 // Writes a file by hand, from its bytes in hex. This adds the magic and the checksum.
 fn file_of(hex: Str) -> List<u8> {
@@ -68,12 +70,13 @@ fn expect_kept_as_damage(damage: [u8]) {
   expect edited(contents, "a", :remove) == concat([edited(sample(), "a", :remove), damage])
 }
 
-test "a shelf with any changed byte gives no steps, and is kept" {
+test "a shelf with any changed byte gives no steps, and is noticed and kept" {
   for at in 0..sample_shelf().size {
     for flipped in 1..=255 {
       var damaged = sample_shelf()
       damaged[at] ^= u8(flipped)
       expect_kept_as_damage(damaged)
+      expect has_damaged_shelf(damaged)
     }
   }
 }
@@ -84,6 +87,15 @@ test "a shelf that's cut short gives no steps, and hides no firing after it" (fi
     expect_kept_as_damage(log)
     expect decode_log(log).firings == [firing]
   }
+}
+
+test "a firing whose readings spell the shelf's marker isn't a damaged shelf" (firing: Firing) {
+  readings: List<Reading> = [
+    Reading { minute: 0, celsius: -173 },
+    Reading { minute: 0x484C_46FF, celsius: 0 },
+  ]
+  log = encode_firing(Firing { ..firing, readings })
+  expect log.contains(sample_shelf()[..6]) and not has_damaged_shelf(log)
 }
 
 test "a malformed shelf is damage, even with a good checksum" {

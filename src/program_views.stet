@@ -23,6 +23,34 @@ pub fn list(memory: Memory) -> Text {
   unicode.format_table(rows, [:left, :right, :right]) + usage(memory)
 }
 
+pub fn shelf(catalog: Catalog) -> Text {
+  memory = catalog.memory
+  if catalog.shelf.is_empty() { return "The shelf is empty.\n{usage(memory)}" }
+
+  var rows: List<List<Text>> = [["Program", "Steps", "Needs"]]
+  for name, steps in catalog.shelf {
+    rows.push([name, "{steps.size}", "{slots_needed(memory, steps)}"])
+  }
+
+  unicode.format_table(rows, [:left, :right, :right]) + usage(memory)
+}
+
+// Counts the steps that come before the longest ending that a loaded program has too.
+fn slots_needed(memory: Memory, steps: [Step]) -> Size {
+  var needed = steps.size
+  for _, other in memory.programs {
+    needed = min(needed, steps.size - shared_ending(steps, other))
+  }
+
+  needed
+}
+
+fn shared_ending(a: [Step], b: [Step]) -> Size {
+  var size = 0
+  while size < min(a.size, b.size) and a[a.size - 1 - size] == b[b.size - 1 - size] { size += 1 }
+  size
+}
+
 // Says so if a program is on the shelf, so that nobody looks for it at the kiln.
 pub fn shelf_notice(catalog: Catalog, typed: Name) -> Text {
   name = catalog.spelling_of(typed)

@@ -42,3 +42,16 @@ test "a step is shown as shared with just the programs that have its whole endin
     expect rows_of(list(packed))[position] == [name, "{program.size}", "{shared_count}"]
   }
 }
+
+test "a shelved program needs as many slots as loading it would add" (samples: [List<Sample>; 4]) {
+  var programs = Programs()
+  for at, program in samples {
+    programs["p{at}"] = program.first_items(6).map(each => each.step)
+  }
+
+  limits = Limits { max_steps: 24, max_celsius: 900 }
+  without = pack(limits, programs.filter((name, _) => name != "p0"))
+  catalog = Catalog(without, programs.filter((name, _) => name == "p0"))
+  added = pack(limits, programs).slots.size - without.slots.size
+  expect rows_of(shelf(catalog))[0] == ["p0", "{programs["p0"].size}", "{added}"]
+}

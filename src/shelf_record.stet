@@ -4,6 +4,7 @@ import ./fields {
   Malformed, checksum_bytes, name_bytes, steps_bytes, put_checksum, put_name, put_steps,
   read_checksum, read_name, read_steps,
 }
+import ./firing_log { decode_log }
 import ./memory { Name, Programs }
 import ./steps { Step }
 
@@ -60,6 +61,11 @@ pub fn split_shelf(bytes: [u8]) -> (Programs, [u8]) {
   // A second shelf would come to light as soon as the first was emptied.
   _ = read_shelf(log) catch _ { return (shelf, log) }
   fail Malformed {}
+}
+
+// Whether a log has what's left of a shelf. A whole firing's readings could spell the marker too.
+pub fn has_damaged_shelf(log: [u8]) -> Bool {
+  log.contains(marker) and decode_log(log).damaged_bytes > 0
 }
 
 // Returns the shelf that `bytes` begin with, and the size of its record.
