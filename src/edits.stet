@@ -103,7 +103,8 @@ fn updated(before: Programs, place: Place, name: Name, program: Program?) -> Pro
   programs
 }
 
-fn revised(name: Name, before: Program?, request: Edit) -> Program? {
+// Returns a program as it would be after an edit, whether or not there's room for it.
+pub fn revised(name: Name, before: Program?, request: Edit) -> Program? {
   claim if succeeds { is_as_asked(request, before, result) }
   claim every after: Program? {
     if is_as_asked(request, before, after) { succeeds and result == after }

@@ -9,10 +9,11 @@ import ./catalog { Catalog }
 import ./edits { Edit }
 import ./firing_log { Firing, decode_log }
 import ./firing_views { NoFiring }
-import ./memory { Limits, Name, Programs, SlotCount, pack }
+import ./memory { Limits, Name, Programs, SlotCount, Unfit, pack }
 import ./memory_file { LogBlocked, MemoryFile, Unreadable, decode, edited, encode, with_firing }
 import ./program_views
 import ./readings_csv { BadReadings, parse_readings }
+import ./room
 import ./shelf_record { has_damaged_shelf }
 import ./steps { Celsius, Step }
 
@@ -96,9 +97,20 @@ spec fn differ_in_one_at_most(before: Catalog, after: Catalog) -> Bool {
   }
 }
 
+// An edit that breaks a limit, and the programs to shelve if that would make room for it.
+data Refusal { reason: Unfit, to_shelve: List<Name> }
+
+fn refusal(file: MemoryFile, typed: Name, request: Edit, take reason: Unfit) -> Refusal {
+  (name, firings) = (file.catalog.spelling_of(typed), decode_log(file.log).firings)
+  Refusal { reason, to_shelve: room.to_shelve(file.catalog, firings, name, request) }
+}
+
 fn save_edit(path: Path, name: Name, request: Edit) -> Text {
   update(path, found => {
-    contents = edited(found, name, request)
+    contents = edited(found, name, request) catch Unfit(reason) {
+      fail refusal(decode(found), name, request, reason)
+    }
+
     after = decode(contents).catalog
     message = program_views.shelf_notice(after, name) + program_views.usage(after.memory)
     Update { contents, message }
@@ -173,6 +185,15 @@ fn report_error(exit_code: u8, message: Str) -> u8 {
   io.report(exit_code, "kiln: {system.unquoted_line(message)}")
 }
 
+fn report_refusal(details: Refusal) -> u8 {
+  exit_code = report_error(refused, "refused: {details.reason}")
+  if not details.to_shelve.is_empty() {
+    io.print_error("To make room, shelve: {details.to_shelve.join(", ")}")
+  }
+
+  exit_code
+}
+
 fn main() -> u8 {
   options = cli.read<Options>("kiln") catch e { return cli.report(e) }
   output = run(options.file.path(), options.command) catch e {
@@ -180,7 +201,8 @@ fn main() -> u8 {
       edits.BadEdit(reason) => report_error(refused, "{reason}")
       NoFiring(reason) => report_error(refused, "{reason}")
       LogBlocked(reason) => report_error(refused, "refused: {reason}")
-      memory.Unfit(reason) => report_error(refused, "refused: {reason}")
+      Unfit(reason) => report_error(refused, "refused: {reason}")
+      Refusal(details) => report_refusal(details)
       BadReadings(reason) => report_error(bad_input, "{reason}")
       Unreadable(reason) => report_error(bad_input, "{options.file.text()}: {reason}")
       io.Error(reason) => report_error(bad_input, reason.unquoted())

@@ -103,7 +103,7 @@ test "an edit that can't be made changes nothing" with scenarios {
     expect_failure(
       "k insert Çini 5 hold:1",
       1,
-      "refused: the programs need 10 step slots, and the controller has 8",
+      "refused: the programs need 10 step slots, and the controller has 8\nTo make room, shelve: Sır",
     )
   })
 }
@@ -332,10 +332,62 @@ test "a set that exceeds a limit is refused" with scenarios {
     expect_failure(
       "k add Sır hold:1 hold:2 hold:3 hold:4",
       1,
-      "refused: the programs need 9 step slots, and the controller has 8",
+      "refused: the programs need 9 step slots, and the controller has 8\nTo make room, shelve: Çini",
     )
     expect output_of("k add Sır ramp:1100@100 hold:2 hold:3")
       == "Slots in use: 8 of 8. Temperature limit: 1100 °C.\n"
+  })
+}
+
+test "a refusal names what to shelve, by the readable firings, and that makes room" with scenarios {
+  refusal = "refused: the programs need 10 step slots, and the controller has 8"
+  with_kiln(() => {
+    _ = output_of("k add Karo hold:7 hold:8 hold:9")
+    _ = output_of("k draft Işık hold:1 hold:2")
+    expect_failure("k load Is\u{327}ık", 1, "{refusal}\nTo make room, shelve: Karo")
+
+    _ = output_of("k record Karo 2027-01-05 slow.csv")
+    expect_failure("k load Işık", 1, "{refusal}\nTo make room, shelve: Çini")
+
+    // Çini's firing lacks its last byte, so it doesn't count.
+    _ = output_of("k record Çini 2027-01-06 slow.csv")
+    contents = read_file_bytes("k") else panic("k exists")
+    write_file("k", contents[..contents.size - 1])
+    expect_failure("k load Işık", 1, "{refusal}\nTo make room, shelve: Çini")
+
+    write_file("k", contents)
+    expect_failure("k load Işık", 1, "{refusal}\nTo make room, shelve: Karo")
+    expect_failure(
+      "k add Sır hold:1 hold:2 hold:3 hold:4 hold:5",
+      1,
+      "refused: the programs need 13 step slots, and the controller has 8\nTo make room, shelve: Bisküvi, Çini",
+    )
+
+    _ = output_of("k shelve Karo")
+    expect output_of("k load Işık") == "Slots in use: 7 of 8. Temperature limit: 1100 °C.\n"
+  })
+}
+
+test "the ticket's story runs from a refusal to loading" with scenarios {
+  (three, five) = (
+    "Slots in use: 3 of 5. Temperature limit: 1300 °C.\n",
+    "Slots in use: 5 of 5. Temperature limit: 1300 °C.\n",
+  )
+  scenarios.run(main, autostart: false, () => {
+    expect output_of("k new --max-steps 5") == "Slots in use: 0 of 5. Temperature limit: 1300 °C.\n"
+    expect output_of("k add Bisküvi ramp:950@60 hold:10 ramp:100@80") == three
+    expect output_of("k add Çini ramp:600@100 ramp:900@150 hold:10 ramp:100@80") == five
+    expect_failure(
+      "k add Sır ramp:1040@60 hold:15 ramp:100@80",
+      1,
+      "refused: the programs need 7 step slots, and the controller has 5\nTo make room, shelve: Çini",
+    )
+    expect output_of("k draft Sır ramp:1040@60 hold:15 ramp:100@80")
+      == "Sır is on the shelf.\n{five}"
+    expect output_of("k shelve Çini") == "Çini is on the shelf.\n{three}"
+    expect output_of("k shelf")
+      == "Program  Steps  Needs\nSır          3      2\nÇini         4      2\n{three}"
+    expect output_of("k load Sır") == five
   })
 }
 
