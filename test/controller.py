@@ -8,6 +8,7 @@ import zlib
 from pathlib import Path
 
 END = 255
+SHELF_MARKER = b"\xffSHLF\xff"
 FILE = Path("kiln.mem")
 
 
@@ -35,17 +36,27 @@ def with_checksum(data):
     return data + struct.pack(">I", zlib.crc32(data))
 
 
-def firing_record(name, steps, readings):
+def steps_field(steps):
+    return bytes([len(steps)]) + b"".join(struct.pack(">cHH", *step) for step in steps)
+
+
+def shelf_record(shelf):
+    if not shelf:
+        return b""
+    entries = b"".join(name_field(name) + steps_field(steps) for name, steps in shelf.items())
+    return with_checksum(SHELF_MARKER + bytes([len(shelf)]) + entries) + SHELF_MARKER
+
+
+def firing_record(name, steps, readings, day=5):
     return with_checksum(
-        b"FIRE" + struct.pack(">HBB", 2027, 1, 5) + name_field(name) + bytes([len(steps)])
-        + b"".join(struct.pack(">cHH", *step) for step in steps)
+        b"FIRE" + struct.pack(">HBB", 2027, 1, day) + name_field(name) + steps_field(steps)
         + struct.pack(">I", len(readings))
         + b"".join(struct.pack(">Ih", *reading) for reading in readings)
     )
 
 
 def read_as_controller():
-    """Returns the steps that each program runs, the number of slots, and the log."""
+    """Returns the steps that each program runs, the number of slots, and the bytes that follow."""
     data = FILE.read_bytes()
     assert data[:5] == b"KILN\x01"
     slots = [struct.unpack_from(">cHHB", data, 9 + 6 * i) for i in range(data[8])]
@@ -106,15 +117,102 @@ def check_random_edits():
     FILE.unlink()
 
 
+def in_the_way(name, wanted, last_fired, max_steps):
+    """The programs that a refusal names, in the ticket's words."""
+    kept = {name: wanted[name]}
+    if count_endings(kept) > max_steps or (b"R", 1001, 100) in wanted[name]:
+        return []
+    for other in sorted(wanted, key=lambda other: -last_fired.get(other, 0)):
+        if count_endings({**kept, other: wanted[other]}) <= max_steps:
+            kept[other] = wanted[other]
+    return [other for other in wanted if other not in kept]
+
+
+def check_random_moves():
+    """Programs move, are edited wherever they are, and are fired by the controller in between."""
+    succeed("new", "--max-steps", 5, "--max-celsius", 1000)
+    rng, loaded, shelf, last_fired, log, hints = random.Random(2), {}, {}, {}, b"", 0
+    for _ in range(1000):
+        command, programs = random_edit(rng, {**loaded, **shelf})
+        verb, name = command[:2]
+        is_shelved = name in shelf
+        if verb == "add" and rng.random() < 0.5:
+            command[0], is_shelved = "draft", True
+        elif verb != "add" and rng.random() < 0.4:
+            command, is_shelved = ["load" if is_shelved else "shelve", name], not is_shelved
+            programs = {**loaded, **shelf}
+
+        new_loaded, new_shelf = dict(loaded), dict(shelf)
+        for place, is_here in [(new_loaded, not is_shelved), (new_shelf, is_shelved)]:
+            if is_here and name in programs:
+                place[name] = programs[name]
+            else:
+                place.pop(name, None)
+
+        steps, done = programs.get(name, []), kiln(*command)
+        if (b"R", 1001, 100) in steps or len(steps) > 5 or count_endings(new_loaded) > 5:
+            names = [] if is_shelved else in_the_way(name, new_loaded, last_fired, 5)
+            hint = [f"To make room, shelve: {', '.join(names)}"] if names else []
+            assert (done.returncode, done.stderr.splitlines()[1:]) == (1, hint), command
+            hints += len(hint)
+        else:
+            loaded, shelf = new_loaded, new_shelf
+            notice = [f"{name} is on the shelf."] if name in shelf else []
+            assert (done.returncode, done.stdout.splitlines()[:-1]) == (0, notice), command
+        found = read_as_controller()
+        assert found == (loaded, count_endings(loaded), shelf_record(shelf) + log), command
+        assert list(found[0]) == list(loaded), command
+
+        if name in loaded and rng.random() < 0.03:
+            day = rng.randint(1, 28)
+            last_fired[name] = max(day, last_fired.get(name, 0))
+            record = firing_record(name, loaded[name], [(0, 20)], day)
+            FILE.write_bytes(FILE.read_bytes() + record)
+            log += record
+    assert hints > 50, hints
+    FILE.unlink()
+
+
+def full_memory(steps, starts):
+    """255 slots that link forward, and 255 programs."""
+    return with_checksum(
+        b"KILN\x01" + struct.pack(">BHB", 255, 1300, 255)
+        + b"".join(struct.pack(">cHHB", *step, i + 1) for i, step in enumerate(steps))
+        + b"\xff" + b"".join(name_field(name) + bytes([at]) for name, at in starts.items())
+    )
+
+
+def check_full_shelf():
+    """255 loaded and 255 shelved programs, with the longest names and the most steps."""
+    steps = [(b"H", 1, 0)] * 255
+    loaded = [f"{i:03}" + "ş" * 126 for i in range(255)]
+    shelf = {f"{i:03}" + "ç" * 126: [(b"H", 2 + i, 0)] + steps[1:] for i in range(255)}
+    first, second = list(shelf)[:2]
+    log = b"".join(firing_record(f"{i:05}" + "ğ" * 125, [], [(0, 20)]) for i in range(5000))
+    FILE.write_bytes(full_memory(steps, {name: 0 for name in loaded}) + shelf_record(shelf) + log)
+    assert [row.split()[1:] for row in succeed("shelf").splitlines()[1:-1]] == [["255", "1"]] * 255
+    assert len(succeed("show", first).splitlines()) == 257
+    assert "shelf holds at most 255" in kiln("draft", "extra", "hold:1").stderr
+    assert "shelf holds at most 255" in kiln("shelve", loaded[0]).stderr
+    assert "needs 20000 step slots" in kiln("replace", first, *["hold:1"] * 20_000).stderr
+    assert kiln("load", first).stderr.endswith(f"\nTo make room, shelve: {', '.join(loaded)}\n")
+    assert kiln("add", "extra", "hold:1").stderr.endswith(f"\nTo make room, shelve: {loaded[-1]}\n")
+
+    succeed("remove", first)
+    succeed("shelve", loaded[0])
+    succeed("change", second, 1, "hold:1")
+    succeed("load", second)
+    del shelf[first], shelf[second]
+    rest = shelf_record({**shelf, loaded[0]: steps}) + log
+    assert read_as_controller() == ({name: steps for name in loaded[1:] + [second]}, 255, rest)
+    FILE.unlink()
+
+
 def check_full_size():
     """255 programs with the longest names start at each of 255 slots, which link forward."""
     steps = [(b"H", 4000, 0)] * 255
     names = [f"{i:03}" + "ş" * 126 for i in range(255)]
-    memory = with_checksum(
-        b"KILN\x01" + struct.pack(">BHB", 255, 1300, 255)
-        + b"".join(struct.pack(">cHHB", *step, i + 1) for i, step in enumerate(steps))
-        + b"\xff" + b"".join(name_field(name) + bytes([i]) for i, name in enumerate(names))
-    )
+    memory = full_memory(steps, {name: i for i, name in enumerate(names)})
     readings = [(minute, 4 if minute == 999_000 else 20) for minute in range(1_020_001)]
     log = firing_record(names[0], steps, readings[:600]) * 1000
     FILE.write_bytes(memory + log)
@@ -136,4 +234,6 @@ def check_full_size():
 
 
 check_random_edits()
+check_random_moves()
+check_full_shelf()
 check_full_size()
