@@ -1,6 +1,6 @@
 // Edits are made to a program's own list of steps, and never to the slots that it may share.
 import ./catalog { Catalog, Place, Program }
-import ./memory { Name, Programs, pack }
+import ./memory { Memory, Name, Programs, is_subset, pack, subset_is_no_larger }
 import ./steps { Step }
 
 // Steps are numbered from 1.
@@ -35,7 +35,7 @@ pub BadEdit is Shown {
 }
 
 // Whether `after` is what the edit asks for. A program that doesn't exist is none.
-spec fn is_as_asked(request: Edit, before: Program?, after: Program?) -> Bool {
+pub spec fn is_as_asked(request: Edit, before: Program?, after: Program?) -> Bool {
   now = after else return request is :remove and before is not none
   was = before else return match request {
     :add(steps) => now.place == :loaded and now.steps == steps
@@ -66,6 +66,13 @@ pub spec fn is_outcome(before: Catalog, name: Name, request: Edit, after: Catalo
     and every other: Name { other == name or after.get(other) == before.get(other) }
 }
 
+// Whether `room` has a program's new steps, and all of the memory's other programs.
+pub spec fn has_room(room: Memory, memory: Memory, name: Name, steps: List<Step>) -> Bool {
+  room.limits == memory.limits
+    and room.programs.get(name) == steps
+    and every other, kept in memory.programs { other == name or room.programs.get(other) == kept }
+}
+
 pub fn apply(catalog: Catalog, name: Name, request: Edit) -> Catalog {
   // Nobody else's program changes, moves, appears or disappears.
   claim if succeeds {
@@ -75,24 +82,83 @@ pub fn apply(catalog: Catalog, name: Name, request: Edit) -> Catalog {
   claim if succeeds { is_as_asked(request, catalog.get(name), result.get(name)) }
   claim if succeeds { result.memory.limits == catalog.memory.limits }
 
+  // A program comes last in the place that it's moved or added to.
+  claim if succeeds and request is :shelve | :draft(_) {
+    result.shelf.keys() == catalog.shelf.keys() + [name]
+  }
+
+  claim if succeeds and request is :load | :add(_) {
+    result.memory.programs.keys() == catalog.memory.programs.keys() + [name]
+  }
+
   // It's accepted if the controller, in any layout, and the shelf could hold the outcome.
   claim every wanted: Catalog {
     if is_outcome(catalog, name, request, wanted) { succeeds }
   }
 
+  // An edit that leaves a program loaded only needs room in the controller.
+  claim every after: Program, room: Memory {
+    if is_as_asked(request, catalog.get(name), after)
+        and after.place == :loaded
+        and has_room(room, catalog.memory, name, after.steps) {
+      succeeds
+    }
+  }
+
   before = catalog.get(name)
   after = revised(name, before, request)
+  loaded = updated(catalog.memory.programs, :loaded, name, after)
+  shelf = updated(catalog.shelf, :shelved, name, after)
+  prove every wanted: Catalog {
+    if is_outcome(catalog, name, request, wanted) {
+      is_subset(loaded, wanted.memory.programs)
+        and is_subset(shelf, wanted.shelf)
+        and shelf.size <= wanted.shelf.size
+    }
+  } by {
+    prove wanted.get(name) == after
+    prove every other, steps in loaded {
+      wanted.get(other) is some(found) and found.place == :loaded and found.steps == steps
+    }
+
+    prove every other, steps in shelf {
+      wanted.get(other) is some(found) and found.place == :shelved and found.steps == steps
+    }
+
+    subset_is_no_larger(shelf, wanted.shelf)
+  }
+
+  prove if after?.place == :loaded {
+    is_subset(shelf, catalog.shelf) and shelf.size <= catalog.shelf.size
+  } by {
+    subset_is_no_larger(shelf, catalog.shelf)
+  }
+
   memory = if before?.place == :loaded or after?.place == :loaded {
-    pack(catalog.memory.limits, updated(catalog.memory.programs, :loaded, name, after))
+    pack(catalog.memory.limits, loaded)
   } else {
     catalog.memory
   }
 
-  Catalog(memory, updated(catalog.shelf, :shelved, name, after))
+  Catalog(memory, shelf)
 }
 
 // Returns the programs that are in one place, once `name` has become `program`.
 fn updated(before: Programs, place: Place, name: Name, program: Program?) -> Programs {
+  claim result.get(name)
+    == if program is some(now) and now.place == place { now.steps } else { none }
+  claim every other: Name { other == name or result.get(other) == before.get(other) }
+
+  // The others keep their order, and one that's new to this place comes last.
+  claim result.keys()
+    == if not result.has(name) {
+      before.keys().filter(other => other != name)
+    } else if before.has(name) {
+      before.keys()
+    } else {
+      before.keys() + [name]
+    }
+
   var programs = copy before
   if program is some(now) and now.place == place {
     programs[name] = now.steps

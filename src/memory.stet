@@ -81,17 +81,31 @@ spec fn wastes_no_slot(slots: [Slot], programs: Programs) -> Bool {
   }
 }
 
+pub spec fn is_subset(few: Programs, all: Programs) -> Bool {
+  every name, steps in few { all.get(name) == steps }
+}
+
+pub proof fn subset_is_no_larger(few: Programs, all: Programs) {
+  require is_subset(few, all)
+  claim few.size <= all.size
+
+  pigeonhole(few.keys(), name => name, all.keys())
+}
+
 // Lays the programs out afresh, in as few slots as sharing their endings allows.
 pub fn pack(limits: Limits, programs: Programs) -> Memory {
-  claim if succeeds { result.limits == limits and result.programs == programs }
+  claim if succeeds {
+    result.limits == limits and identical(result.programs, programs)
+  }
+
   claim if succeeds {
     has_no_repeats(result.slots) and wastes_no_slot(result.slots, programs)
   }
 
-  // If there's any way to lay these programs out within the limits, they're accepted, and they take
-  // no more slots than that way does.
+  // If there's any way to lay these programs out within the limits, even among others, they're
+  // accepted, and they take no more slots than that way does.
   claim every other: Memory {
-    if other.limits == limits and other.programs == programs {
+    if other.limits == limits and is_subset(programs, other.programs) {
       succeeds and result.slots.size <= other.slots.size
     }
   }
@@ -111,8 +125,11 @@ pub fn pack(limits: Limits, programs: Programs) -> Memory {
   }
 
   prove every other: Memory {
-    if other.programs == programs { slots.size <= other.slots.size }
+    if is_subset(programs, other.programs) {
+      slots.size <= other.slots.size and programs.size <= other.programs.size
+    }
   } by {
+    subset_is_no_larger(programs, other.programs)
     no_layout_is_smaller(slots, programs, other)
   }
 
@@ -121,7 +138,9 @@ pub fn pack(limits: Limits, programs: Programs) -> Memory {
 }
 
 proof fn no_layout_is_smaller(slots: List<Slot>, programs: Programs, other: Memory) {
-  require has_no_repeats(slots), wastes_no_slot(slots, programs), other.programs == programs
+  require has_no_repeats(slots),
+    wastes_no_slot(slots, programs),
+    is_subset(programs, other.programs)
   claim slots.size <= other.slots.size
 
   prove every at in 0..slots.size {

@@ -4,14 +4,17 @@ import time { Date }
 import ./catalog { Catalog }
 import ./edits { BadEdit, Edit, apply, is_outcome }
 import ./firing_log {
-  Firing, Readings, decode_log, encode_firing, log_bytes, log_with_one_more, record_bytes,
+  Firing, Readings, decode_log, encode_firing, log_bytes, log_begins_with_marker, log_with_one_more,
+  record_bytes,
 }
 import ./fields {
   Malformed, checksum_bytes, name_bytes, step_bytes, put_checksum, put_name, put_step,
   read_checksum, read_name, read_step,
 }
 import ./memory { Limits, Memory, Name, SlotCount, Unfit, fits_in_byte, unpack }
-import ./shelf_record { begins_no_shelf, encode_shelf, shelf_bytes, split_shelf }
+import ./shelf_record {
+  begins_no_shelf, encode_shelf, firing_begins_no_shelf, shelf_bytes, split_shelf,
+}
 import ./slots { Link, Slot }
 
 const magic = "KILN"
@@ -115,8 +118,16 @@ pub fn with_firing(contents: [u8], date: Date, typed: Name, readings: Readings) 
 
   // A record or a shelf that was cut short can take the new record's bytes for its own, if its
   // checksum happens to match them.
+  prove every written: List<Firing> {
+    if file.log == log_bytes(written) { begins_no_shelf(file.log + record) }
+  } by {
+    log_begins_with_marker(written, firing)
+    firing_begins_no_shelf(file.log + record)
+  }
+
   log = decode(updated).log
   if log.size != file.log.size + record.size { fail LogBlocked {} }
+  prove log == file.log + record
 
   earlier = decode_log(file.log).firings
   all = decode_log(log).firings

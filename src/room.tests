@@ -1,7 +1,5 @@
-import ./edits { apply }
 import ./firing_log { Reading }
-import ./memory { Unfit }
-import ./steps { Step }
+import ./memory { Limits, Unfit }
 
 fn catalog_of(max_steps: Int, take pairs: List<(Name, List<Step>)>) -> Catalog {
   Catalog(pack(Limits { max_steps, max_celsius: 1000 }, Map.of_pairs(pairs)))

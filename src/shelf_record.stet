@@ -31,6 +31,11 @@ pub spec fn begins_no_shelf(bytes: [u8]) -> Bool {
   every shelf: Programs { not begins_with(bytes, shelf) }
 }
 
+pub proof fn firing_begins_no_shelf(bytes: [u8]) {
+  require bytes.starts_with("FIRE")
+  claim begins_no_shelf(bytes)
+}
+
 pub fn encode_shelf(shelf: Programs) -> List<u8> {
   claim result == shelf_bytes(shelf)
 
@@ -51,7 +56,7 @@ pub fn split_shelf(bytes: [u8]) -> (Programs, [u8]) {
 
   claim every shelf: Programs, log: List<u8> {
     if shelf_fits(shelf) and begins_no_shelf(log) and bytes == shelf_bytes(shelf) + log {
-      succeeds and identical(result.0, shelf) and result.1 == log
+      succeeds and result.0.entry_list() == shelf.entry_list() and result.1 == log
     }
   }
 
@@ -75,7 +80,7 @@ fn read_shelf(bytes: [u8]) -> (Programs, Size) {
   }
 
   claim every shelf: Programs {
-    if begins_with(bytes, shelf) { succeeds and identical(result.0, shelf) }
+    if begins_with(bytes, shelf) { succeeds and result.0.entry_list() == shelf.entry_list() }
   }
 
   var input = cursor.new(bytes)

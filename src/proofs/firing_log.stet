@@ -45,3 +45,10 @@ pub proof fn log_with_one_more(firings: [Firing], added: Firing) {
 
   if firings.last() is some(last) { log_with_one_more(firings[..firings.size - 1], last) }
 }
+
+pub proof fn log_begins_with_marker(firings: [Firing], added: Firing) {
+  claim (log_bytes(firings) + record_bytes(added)).starts_with("FIRE")
+
+  record_shape(added)
+  next_record_follows(log_bytes(firings), firings, 0)
+}

@@ -107,7 +107,7 @@ spec fn slot_after(slots: [Slot], start: Link, count: Int) -> Int {
   link_after(slots, start, count) else -1
 }
 
-proof fn each_step_has_own_slot(slots: [Slot], start: Link, steps: [Step]) {
+pub proof fn each_step_has_own_slot(slots: [Slot], start: Link, steps: [Step]) {
   require runs(slots, start, steps)
   claim steps.size <= slots.size
 

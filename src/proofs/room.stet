@@ -1,0 +1,71 @@
+// Lemmas about which programs are kept, and what happens once the others are shelved.
+part of room
+
+spec fn is_selection(kept: Memory, memory: Memory, name: Name, steps: List<Step>) -> Bool {
+  kept.limits == memory.limits
+    and kept.programs.get(name) == steps
+    and every other, its_steps in kept.programs {
+      other == name or memory.programs.get(other) == its_steps
+    }
+}
+
+// Whether no layout has room for one of the memory's programs beside those that were kept.
+spec fn is_crowded_out(name: Name, memory: Memory, kept: Memory) -> Bool {
+  every room: Memory {
+    if room.limits == memory.limits and is_subset(kept.programs, room.programs) {
+      room.programs.get(name) != memory.programs.get(name)
+    }
+  }
+}
+
+proof fn stays_crowded_out(name: Name, memory: Memory, fewer: Memory, more: Memory) {
+  require is_crowded_out(name, memory, fewer), is_subset(fewer.programs, more.programs)
+  claim is_crowded_out(name, memory, more)
+
+  prove every room: Memory {
+    if is_subset(more.programs, room.programs) { is_subset(fewer.programs, room.programs) }
+  }
+}
+
+// What's left once the others are shelved is among those that were kept.
+proof fn kept_is_room(
+  catalog: Catalog,
+  kept: Memory,
+  name: Name,
+  steps: List<Step>,
+  moved: List<Name>,
+  after: Catalog,
+) {
+  require is_selection(kept, catalog.memory, name, steps), has_shelved(catalog, moved, after)
+  require every other, _ in catalog.memory.programs { kept.programs.has(other) or moved.has(other) }
+  claim has_room(kept, after.memory, name, steps)
+
+  prove every other, its_steps in after.memory.programs {
+    not moved.has(other)
+      and after.get(other) == catalog.get(other)
+      and catalog.memory.programs.get(other) == its_steps
+  }
+}
+
+// An accepted request's memory holds all that wasn't shelved.
+proof fn outcome_holds_the_rest(
+  catalog: Catalog,
+  name: Name,
+  request: Edit,
+  moved: List<Name>,
+  after: Catalog,
+  outcome: Catalog,
+) {
+  require has_shelved(catalog, moved, after),
+    is_outcome(after, name, request, outcome),
+    not moved.has(name)
+  claim outcome.memory.limits == catalog.memory.limits
+  claim is_as_asked(request, catalog.get(name), outcome.get(name))
+  claim every other, steps in catalog.memory.programs {
+    other == name or moved.has(other) or outcome.memory.programs.get(other) == steps
+  }
+
+  prove every other, _ in catalog.memory.programs {
+    other == name or moved.has(other) or outcome.get(other) == catalog.get(other)
+  }
+}
