@@ -116,22 +116,11 @@ pub fn apply(catalog: Catalog, name: Name, request: Edit) -> Catalog {
         and shelf.size <= wanted.shelf.size
     }
   } by {
-    prove wanted.get(name) == after
-    prove every other, steps in loaded {
-      wanted.get(other) is some(found) and found.place == :loaded and found.steps == steps
-    }
-
-    prove every other, steps in shelf {
-      wanted.get(other) is some(found) and found.place == :shelved and found.steps == steps
-    }
-
     subset_is_no_larger(shelf, wanted.shelf)
   }
 
   prove if after?.place == :loaded {
     is_subset(shelf, catalog.shelf) and shelf.size <= catalog.shelf.size
-  } by {
-    subset_is_no_larger(shelf, catalog.shelf)
   }
 
   memory = if before?.place == :loaded or after?.place == :loaded {

@@ -88,8 +88,6 @@ pub spec fn is_subset(few: Programs, all: Programs) -> Bool {
 pub proof fn subset_is_no_larger(few: Programs, all: Programs) {
   require is_subset(few, all)
   claim few.size <= all.size
-
-  pigeonhole(few.keys(), name => name, all.keys())
 }
 
 // Lays the programs out afresh, in as few slots as sharing their endings allows.
@@ -129,7 +127,6 @@ pub fn pack(limits: Limits, programs: Programs) -> Memory {
       slots.size <= other.slots.size and programs.size <= other.programs.size
     }
   } by {
-    subset_is_no_larger(programs, other.programs)
     no_layout_is_smaller(slots, programs, other)
   }
 

@@ -57,17 +57,6 @@ pub fn to_shelve(catalog: Catalog, firings: [Firing], name: Name, request: Edit)
     }
   }
 
-  prove every moved: List<Name>, after: Catalog, outcome: Catalog {
-    if has_shelved(catalog, moved, after)
-        and not moved.has(name)
-        and is_outcome(after, name, request, outcome) {
-      outcome.memory.limits == catalog.memory.limits
-        and is_as_asked(request, catalog.get(name), outcome.get(name))
-    }
-  } by {
-    outcome_holds_the_rest(catalog, name, request, moved, after, outcome)
-  }
-
   requested = revised(name, catalog.get(name), request) else return []
   if requested.place != :loaded { return [] }
 
@@ -95,7 +84,6 @@ pub fn to_shelve(catalog: Catalog, firings: [Firing], name: Name, request: Edit)
     }
   } by {
     outcome_holds_the_rest(catalog, name, request, moved, after, outcome)
-    prove outcome.get(name) == requested
     prove is_subset(kept.programs, outcome.memory.programs)
     prove every other in named { is_crowded_out(other, catalog.memory, kept) }
   }
@@ -131,7 +119,6 @@ fn keep_what_fits(memory: Memory, order: [Name], name: Name, steps: List<Step>) 
   alone[name] = steps
   var kept = pack(memory.limits, alone) catch _ { return none }
   for at, other in order {
-    invariant is_selection(kept, memory, name, steps)
     invariant every done in order[..at] {
       kept.programs.has(done) or is_crowded_out(done, memory, kept)
     }

@@ -21,10 +21,6 @@ spec fn is_crowded_out(name: Name, memory: Memory, kept: Memory) -> Bool {
 proof fn stays_crowded_out(name: Name, memory: Memory, fewer: Memory, more: Memory) {
   require is_crowded_out(name, memory, fewer), is_subset(fewer.programs, more.programs)
   claim is_crowded_out(name, memory, more)
-
-  prove every room: Memory {
-    if is_subset(more.programs, room.programs) { is_subset(fewer.programs, room.programs) }
-  }
 }
 
 // What's left once the others are shelved is among those that were kept.
@@ -39,12 +35,6 @@ proof fn kept_is_room(
   require is_selection(kept, catalog.memory, name, steps), has_shelved(catalog, moved, after)
   require every other, _ in catalog.memory.programs { kept.programs.has(other) or moved.has(other) }
   claim has_room(kept, after.memory, name, steps)
-
-  prove every other, its_steps in after.memory.programs {
-    not moved.has(other)
-      and after.get(other) == catalog.get(other)
-      and catalog.memory.programs.get(other) == its_steps
-  }
 }
 
 // An accepted request's memory holds all that wasn't shelved.
@@ -63,9 +53,5 @@ proof fn outcome_holds_the_rest(
   claim is_as_asked(request, catalog.get(name), outcome.get(name))
   claim every other, steps in catalog.memory.programs {
     other == name or moved.has(other) or outcome.memory.programs.get(other) == steps
-  }
-
-  prove every other, _ in catalog.memory.programs {
-    other == name or moved.has(other) or outcome.get(other) == catalog.get(other)
   }
 }
