@@ -29,6 +29,24 @@ Several people can edit at once, but don't edit while the controller may be writ
 
 There are also `list`, `insert`, `delete`, `replace` and `remove`. See `kiln --help`.
 
+## The shelf
+A program is either loaded in the controller, or on the shelf, where it takes no slots. The shelf is in the same file, and holds 255 programs that would each fit in the controller alone. `shelve` moves a program there, `draft` adds one there, and `load` moves one into the controller. Here Bisküvi and Çini, as first added above, fill a controller that has 5 slots:
+
+    $ kiln small.mem add Sır ramp:1040@60 hold:15 ramp:100@80
+    kiln: refused: the programs need 7 step slots, and the controller has 5
+    To make room, shelve: Çini
+    $ kiln small.mem shelve Çini
+    Çini is on the shelf.
+    Slots in use: 3 of 5. Temperature limit: 1300 °C.
+    $ kiln small.mem shelf
+    Program  Steps  Needs
+    Çini         4      2
+    Slots in use: 3 of 5. Temperature limit: 1300 °C.
+
+A refusal spares the programs that were fired most recently, and nothing is shelved unless you ask. Needs is how many more slots `load` would take. `list` shows only loaded programs, but `show`, `record`, `remove` and the edits work on a shelved one too, and don't load it.
+
+If the shelf is damaged, none of its programs can be read, and `shelf` warns of that. The damaged bytes stay in the file, and everything else still works.
+
 ## Checking a firing
 The controller appends each firing to the file. `record` does the same from a CSV file, with the program's present steps. `firings` lists them, and `firing` shows one. Times are hours and minutes from the start.
 
@@ -45,25 +63,34 @@ The controller appends each firing to the file. `record` does the same from a CS
     Result: fell behind in step 2, at 7:20
 
 ## Exit codes
-0 is success, even if a firing fell behind. 1 means that the request was refused, 2 that the command line is wrong or a file can't be read or saved, 3 that output was lost, and 4 that the report skipped a damaged part of the log. A closed pipe gives 141. After 3 or 141, an edit or a firing has still been saved, so don't repeat it.
+0 is success, even if a firing fell behind. 1 means that the request was refused, 2 that the command line is wrong or a file can't be read or saved, 3 that output was lost, and 4 that the report skipped a damaged shelf or a damaged part of the log. A closed pipe gives 141. After 3 or 141, an edit or a firing has still been saved, so don't repeat it.
 
 ## What's proved, and what's tested
-The proofs are about runs that finish. That none panics or runs out of memory is only tested, up to 255 slots, 255 programs and a firing of a million readings.
+The proofs are about runs that finish. That none panics or runs out of memory is only tested, up to 255 slots, 255 loaded and 255 shelved programs, and a firing of a million readings.
 
 **Proved,** of programs:
-- An edit that's accepted does just what was asked to its own program. No other program changes, appears or disappears.
+- An edit that's accepted does just what was asked to its own program. No other program changes, appears, disappears or moves to or from the shelf. That covers `shelve` and `load`, which keep the program's steps, and `draft`. No other edit moves a program.
+- A program that's added, drafted or moved comes last in its new place.
+- No name is both loaded and shelved. The shelf has at most 255 programs, and none is too hot or has more steps than the controller has slots.
 - An edit is accepted if it makes sense for that program, and there's any way to lay out the outcome within the limits.
-- In any memory that's packed or accepted from a file, each program's slots run exactly its steps and then stop, and the step and temperature limits are kept. Slots that keep those rules are never refused.
+- In any memory that's packed or accepted from a file, each loaded program's slots run exactly its steps and then stop, and the step and temperature limits are kept. Slots that keep those rules are never refused.
 - Packing stores no ending twice, and no slot that no program uses. No other layout of the same programs is smaller.
 - An edit or a `record` finds a program however its accents were typed, and never under a name that differs otherwise. Unicode's NFC decides which is which. That `show` and `firing` do too is only tested.
 
+**Proved,** of making room:
+- Once the programs that are chosen have been shelved, the request is accepted. If only some of them have been, it isn't.
+- If shelving others would let a refused `add`, `load` or edit of a loaded program succeed, some are chosen. They're all loaded, and the requested program isn't among them.
+- Needs is the number of steps before the longest ending that a loaded program has too.
+- Choosing by the dates of firings, the order of the names, and printing them and Needs are only tested.
+
 **Proved,** of the file's bytes:
-- A memory reads back as it was written, and so does a firing's record. Nothing is accepted as either unless it's exactly what would be written for it, checksum included.
+- A memory and its shelf read back as they were written, and so does a firing's record. Nothing is accepted as any of them unless it's exactly what would be written for it, checksum included. An empty shelf takes no bytes.
+- Whatever follows the memory and isn't a whole shelf is read as the log's bytes. So a damaged shelf is kept wherever the log is.
 - An edit's new bytes read back as the edited programs and the same log. That's checked again before each save.
 - An undamaged log gives all of its firings, in order. However damaged a log is, each firing that it gives has a whole record there. If those records add up to less than the log, the rest is counted as damage.
 - If the log is undamaged, a firing of any program can be recorded. It reads back with the given date and readings, the program's present steps and the next number. The programs and the earlier firings read back as before.
-- Whatever a command replaces a file with can be read, has the same limits, keeps every byte of the log that it read, and differs in at most one program.
-- A command saves at most once, and only a whole file. `list`, `show`, `firings` and `firing` never save.
+- Whatever a command replaces a file with can be read, has the same limits, keeps every byte of the log that it read, and differs in at most one program's steps or place.
+- A command saves at most once, and only a whole file. `list`, `shelf`, `show`, `firings` and `firing` never save.
 
 **Proved,** of a firing that has been read from the log:
 - Each step takes over where the one before ended, and lasts as long as its rate or its hold says. A ramp's set point stays within a degree of a straight line, and arrives on time.
@@ -77,7 +104,7 @@ The proofs are about runs that finish. That none panics or runs out of memory is
 
 **Only tested:**
 - That the layout which the proofs use is the one in FORMAT.md, by hand-written files and a second reader.
-- That the checksum notices damage, and that the whole records in a damaged log are found, and quickly.
-- That a crash, a full disk or two people at once leave a whole file, and lose no edit that was reported as saved.
+- That the checksum notices damage, that `shelf` recognizes a damaged shelf, and that the whole records in a damaged log are found, and quickly.
+- That a crash, a full disk or two people at once leave a whole file, and lose no edit or move that was reported as saved.
 - That the command line and a CSV file are read correctly, and reach the proved functions as they were meant.
-- The rest of what's printed, including who shares a step, whether a program has changed since a firing and the warning about damage, and the exit codes.
+- The rest of what's printed, including who shares a step, that a program is on the shelf, whether a program has changed since a firing and the warning about damage, and the exit codes.

@@ -594,7 +594,7 @@ test "two commands at once act as if one ran after the other" (
 }
 
 // The controller takes no lock. What it appends just before the new file takes the old one's place
-// is lost, which is an open question in NOTES.md.
+// is lost, so the card is out of the controller while anyone edits.
 test "an edit keeps what the controller appends meanwhile, except in its last instant"
     with scenarios {
   with_kiln(() => {
