@@ -1,10 +1,9 @@
 # Notes
 
 ## Open questions
-The shelf's ticket leaves these open, so they were decided without the owner.
-- **Should a damaged shelf be repairable?** For now one wrong byte makes all of its programs unreadable, as it does in the program memory. Its bytes stay in the file for good. The loaded programs and the log still work, its names are free again, and `shelve` and `draft` start a new shelf.
-- **Should a refusal name programs to shelve if the shelf has no room for them?** It does, since you can make room there with `remove`.
-- **Will anyone keep using a copy of this command from before the shelf?** We assume not. It keeps the shelf, but takes it for damage in the log, and lets you `add` a name that's shelved. This version then refuses the file whole, until the old one removes that program again.
+The ticket for `clean` leaves these open, so they were decided without the owner.
+- **Should `clean` be able to remove a damaged shelf?** `firings` skips those bytes, so the ticket would remove them, but rule 12 keeps them, and they may be the only copy of somebody's steps. So `clean` refuses such a file and changes nothing, even if a firing is torn too. The reports then go on warning for good.
+- **May `clean` remove what's left of a shelf that can't be recognized any more?** It does, since that can't be told from other damage. It takes damage to both of the shelf's ends and to its programs, or the loss of all but its first byte. The other choice is to refuse any damage that comes before the first readable firing.
 
 ## Rules that must always hold
 1. Editing my program never changes the steps that anybody else's runs.
@@ -19,6 +18,9 @@ The shelf's ticket leaves these open, so they were decided without the owner.
 10. The shelf holds at most 255 programs, and the controller could hold each of them alone.
 11. If I shelve the programs that a refusal names, and the shelf has room for them, my request then succeeds. If I leave any one of them loaded, it doesn't.
 12. Damage to the shelf never yields wrong steps, and no save discards the damaged bytes.
+13. After `clean`, I can read exactly the firings that I could before, each under the same number and with the same report.
+14. `clean` never changes a program or the controller's limits. If it's refused or interrupted, the file is as it was.
+15. Nothing is cleaned unasked. Every command but `clean` keeps every byte of the log.
 
 ## Other rules
 - The card is out of the controller while anyone edits. A firing that the controller appended during an edit could be lost.
@@ -32,7 +34,12 @@ The shelf's ticket leaves these open, so they were decided without the owner.
 - `shelve` and `draft` put a program at the end of the shelf, and `load` at the end of `list`. An edit leaves it where it is.
 - `shelve`, `draft`, `show`, `replace`, `insert`, `change` and `delete` first print "NAME is on the shelf." if that's where the program ends up, with the name as the file spells it.
 - To choose what to shelve, a refusal starts with the requested program as it would be afterwards. It takes the other loaded programs by the latest date among their readable firings: latest first, never fired last, and ties in `list`'s order. It keeps each that fits with those kept so far, in slots and in the number of programs, and names the rest in `list`'s order.
+- A refusal names programs to shelve even if the shelf has no room for them.
+- Nobody uses a copy of this command from before the shelf. It would let you `add` a name that's shelved, and this version would then refuse the file.
+- One wrong byte makes all of a shelf's programs unreadable, and there's no repair. Its names are free again, and `shelve` and `draft` start a new shelf.
 - Of a damaged shelf, `shelf` warns for as long as its bytes are in the file, and `firings` and `firing` count them as damage in the log. If both of its ends are destroyed, only they warn.
+- `clean` is refused if the damaged bytes have the shelf's marker in them. So it is if the log begins with the marker's first two bytes, or with any six bytes and then a shelf's readable programs.
+- A record that lacks only the end of its checksum is readable if the next record's `FIRE` happens to supply it. The two then share those bytes, and `clean` leaves them so.
 - An edit to a shared ending needs slots of its own, so even deleting a step can be refused when the memory is full.
 - A hold has no temperature of its own. It keeps the one before it, or the kiln's first reading if it comes first. So the same hold can be shared by programs that reach it at different temperatures.
 - Deleting a program's last remaining step leaves it empty, and it then finishes at once.
