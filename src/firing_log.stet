@@ -23,7 +23,12 @@ pub type Readings = List<Reading>
 pub data Firing { date: Date, name: Name, steps: List<Step>, readings: Readings }
   where steps.size <= 255 and readings.size <= u32.max_value()
 
-pub data FiringLog { firings: List<Firing>, damaged_bytes: Size }
+// The bytes of a log from `start` up to `end`, which belong to no whole record.
+pub data Gap { start: Size, end: Size } where start < end
+
+pub data FiringLog { firings: List<Firing>, gaps: List<Gap> }
+
+pub fn FiringLog.damaged_bytes(self) -> Int { @gaps.sum(gap => gap.end - gap.start) }
 
 pub spec fn record_bytes(firing: Firing) -> List<u8> {
   body = marker.bytes
@@ -53,29 +58,29 @@ spec fn has_record(log: [u8], firing: Firing) -> Bool {
   any at in 0..log.size { appears_at(log, record_bytes(firing), at) }
 }
 
-// Reads every whole record, and counts the bytes that belong to none.
+// Reads every whole record, and finds the bytes that belong to none.
 pub fn decode_log(log: [u8]) -> FiringLog {
   claim terminates
 
   // A log with no damage gives all of its firings, in order.
   claim every written: List<Firing> {
-    if log == log_bytes(written) { result.firings == written and result.damaged_bytes == 0 }
+    if log == log_bytes(written) { result.firings == written and result.damaged_bytes() == 0 }
   }
 
   // However damaged a log is, no firing is made up or altered.
   claim every firing in result.firings { has_record(log, firing) }
 
   // Nor is one left out unnoticed: the firings and the damage account for the whole log.
-  claim log_bytes(result.firings).size + result.damaged_bytes >= log.size
+  claim log_bytes(result.firings).size + result.damaged_bytes() >= log.size
 
-  var firings = List<Firing>(), damaged_bytes = 0, read_to = 0, search_from = 0
+  var firings = List<Firing>(), gaps = List<Gap>(), read_to = 0, search_from = 0
   while log[search_from..].find_bytes(marker) is some(offset) {
     decreases log.size - search_from
     invariant every written: List<Firing> {
       if log == log_bytes(written) {
         firings.is_prefix_of(written)
           and read_to == log_bytes(firings).size
-          and damaged_bytes == 0
+          and gaps.is_empty()
           and read_to - marker.size <= search_from <= read_to
       }
     }
@@ -102,7 +107,7 @@ pub fn decode_log(log: [u8]) -> FiringLog {
     (firing, size) = read_record(log[start..]) catch _ { continue }
     prove appears_at(log, record_bytes(firing), start)
     firings.push(firing)
-    if start > read_to { damaged_bytes += start - read_to }
+    if start > read_to { gaps.push(Gap { start: read_to, end: start }) }
     read_to = start + size
 
     // A record that lost the end of its checksum is made whole again if the next record's marker
@@ -116,7 +121,8 @@ pub fn decode_log(log: [u8]) -> FiringLog {
     next_record_follows(log, written, firings.size)
   }
 
-  FiringLog { firings, damaged_bytes: damaged_bytes + log.size - read_to }
+  if log.size > read_to { gaps.push(Gap { start: read_to, end: log.size }) }
+  FiringLog { firings, gaps }
 }
 
 // Returns the firing that `bytes` begin with, and the size of its record.

@@ -139,8 +139,8 @@ fn view_log<E>(path: Path, view: fn(Catalog, [Firing]) -> Text fails E) -> Outpu
   file = open(path)
   log = decode_log(file.log)
   text = view(file.catalog, log.firings)
-  if log.damaged_bytes == 0 { return Output { text } }
-  skipped = log.damaged_bytes.with_noun("damaged byte")
+  if log.damaged_bytes() == 0 { return Output { text } }
+  skipped = log.damaged_bytes().with_noun("damaged byte")
   Output { text, warning: "skipped {skipped} in the log, so a firing may be missing" }
 }
 

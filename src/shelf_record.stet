@@ -70,7 +70,7 @@ pub fn split_shelf(bytes: [u8]) -> (Programs, [u8]) {
 
 // Whether a log has what's left of a shelf. A whole firing's readings could spell the marker too.
 pub fn has_damaged_shelf(log: [u8]) -> Bool {
-  log.contains(marker) and decode_log(log).damaged_bytes > 0
+  log.contains(marker) and decode_log(log).damaged_bytes() > 0
 }
 
 // Returns the shelf that `bytes` begin with, and the size of its record.
