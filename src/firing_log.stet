@@ -125,6 +125,18 @@ pub fn decode_log(log: [u8]) -> FiringLog {
   FiringLog { firings, gaps }
 }
 
+// The records are copied and not written anew, since two of them may share a marker's bytes.
+pub fn without_gaps(log: [u8], gaps: [Gap]) -> List<u8> {
+  var kept = List<u8>(), from = 0
+  for gap in gaps {
+    kept.extend(log[from..gap.start])
+    from = gap.end
+  }
+
+  kept.extend(log[from..])
+  kept
+}
+
 // Returns the firing that `bytes` begin with, and the size of its record.
 fn read_record(bytes: [u8]) -> (Firing, Size) {
   claim if succeeds and bytes.starts_with(marker) { bytes.starts_with(record_bytes(result.0)) }

@@ -5,7 +5,7 @@ import ./catalog { Catalog }
 import ./edits { BadEdit, Edit, apply, is_outcome }
 import ./firing_log {
   Firing, Readings, decode_log, encode_firing, log_bytes, log_begins_with_marker, log_with_one_more,
-  record_bytes,
+  record_bytes, without_gaps,
 }
 import ./fields {
   Malformed, checksum_bytes, name_bytes, step_bytes, put_checksum, put_name, put_step,
@@ -13,7 +13,7 @@ import ./fields {
 }
 import ./memory { Limits, Memory, Name, SlotCount, Unfit, fits_in_byte, unpack }
 import ./shelf_record {
-  begins_no_shelf, encode_shelf, firing_begins_no_shelf, shelf_bytes, split_shelf,
+  begins_no_shelf, encode_shelf, firing_begins_no_shelf, may_hold_shelf, shelf_bytes, split_shelf,
 }
 import ./slots { Link, Slot }
 
@@ -140,6 +140,22 @@ pub fn with_firing(contents: [u8], date: Date, typed: Name, readings: Readings) 
   }
 
   Recorded { contents: updated, number: all.size }
+}
+
+pub data DamagedShelf {}
+
+pub DamagedShelf is Shown {
+  fn text(self) -> Text {
+    "the damaged bytes include what's left of a shelf, which may be the only copy of its programs"
+  }
+}
+
+// Returns the file's contents without the damaged bytes of its log.
+pub fn cleaned(contents: [u8]) -> List<u8> {
+  file = decode(contents)
+  gaps = decode_log(file.log).gaps
+  if gaps.any(gap => may_hold_shelf(file.log, gap)) { fail DamagedShelf {} }
+  encode(MemoryFile { catalog: file.catalog, log: without_gaps(file.log, gaps) })
 }
 
 spec fn memory_bytes(limits: Limits, slots: [Slot], starts: Map<Name, Link>) -> List<u8> {

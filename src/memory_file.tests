@@ -1,6 +1,6 @@
 import codec
 import ./memory { Programs, pack }
-import ./firing_log { Reading }
+import ./firing_log { FiringLog, Reading }
 import ./shelf_record { has_damaged_shelf }
 
 // Writes a file by hand, from its bytes in hex. This adds the magic and the checksum.
@@ -163,6 +163,96 @@ test "a firing is recorded after a power cut at any byte of the one before" (
     expect decode_log(decode(recorded.contents).log).firings == expected
     expect recorded.number == expected.size
   }
+}
+
+fn short_firing(celsius: i16) -> Firing {
+  Firing {
+    date: Date.of(2027, 1, 6) else panic("that's a date"),
+    name: "Çini",
+    steps: [:hold(30)],
+    readings: [Reading { minute: 0, celsius }],
+  }
+}
+
+test "cleaning removes damage anywhere, and leaves an untidy memory and the shelf alone" (
+  firings: [Firing; 3],
+  sizes: [u8; 4],
+  filler: u8,
+) {
+  programs = file_of("01 20 0514  02 480063000001 48001e0000ff  01 016101") + sample_shelf()
+  var damaged = copy programs, whole = copy programs
+  for at, size in sizes {
+    damaged.grow_by(size, filler)
+    if firings.get(at) is some(firing) {
+      damaged.append(encode_firing(firing))
+      whole.append(encode_firing(firing))
+    }
+  }
+
+  expect cleaned(damaged) == whole and cleaned(whole) == whole
+}
+
+test "cleaning keeps the readable firings, wherever records were cut" (
+  pieces: List<(Firing, u8?)>,
+) {
+  log = pieces.flat_map(((firing, cut)) => {
+    var record = encode_firing(firing)
+    if cut is some(size) { record.truncate(size) }
+    record
+  })
+
+  expect decode_log(decode(cleaned(sample() + log)).log)
+    == FiringLog { firings: decode_log(log).firings, gaps: [] }
+}
+
+// With the size of its name changed, this firing reads like a shelf of one program.
+test "a first firing is cleaned away, wherever it was cut or changed" {
+  record = encode_firing(short_firing(20))
+  for at in 0..record.size {
+    expect cleaned(concat([sample(), record[..at]])) == sample()
+    for flipped in 1..=255 {
+      var damaged = copy record
+      damaged[at] ^= u8(flipped)
+      expect cleaned(sample() + damaged) == sample()
+    }
+  }
+}
+
+test "cleaning keeps the byte of a marker that completes the record before it" {
+  var celsius: i16 = 0
+  while not encode_firing(short_firing(celsius)).ends_with("F") { celsius += 1 }
+  (first, second) =
+    (sample() + encode_firing(short_firing(celsius)), encode_firing(short_firing(-1)))
+  joined = concat([first, second[1..]])
+  expect cleaned(joined) == joined
+  expect cleaned(concat([joined, "FIRE!"])) == joined
+  expect cleaned(joined[..joined.size - 1]) == first
+}
+
+test "cleaning is refused if a shelf has a changed byte, is cut short or has lost both markers" {
+  (shelf, firing) = (sample_shelf(), encode_firing(short_firing(20)))
+  var remains: List<List<u8>> = [concat(["??????", shelf[6..shelf.size - 10]])]
+  for at in 0..shelf.size {
+    var changed = copy shelf
+    changed[at] ^= 1
+    remains.push(changed)
+    if at >= 2 { remains.push(copy shelf[..at]) }
+  }
+
+  programs = if each(false, true) { sample() + shelf_of("01  0164 00") } else { sample() }
+  for damage in remains {
+    expect cleaned(programs + damage) fails DamagedShelf {}
+    expect cleaned(concat([programs, damage, firing, "FIRE!"])) fails DamagedShelf {}
+  }
+}
+
+test "a whole firing that spells the shelf's marker doesn't stop the cleaning" {
+  readings: List<Reading> = [
+    Reading { minute: 0, celsius: -173 },
+    Reading { minute: 0x484C_46FF, celsius: 0 },
+  ]
+  whole = sample() + encode_firing(Firing { ..short_firing(0), readings })
+  expect cleaned(concat([whole, "FIRE!"])) == whole
 }
 
 test "a file whose programs break the rules is refused" {

@@ -4,7 +4,7 @@ import ./fields {
   Malformed, checksum_bytes, name_bytes, steps_bytes, put_checksum, put_name, put_steps,
   read_checksum, read_name, read_steps,
 }
-import ./firing_log { decode_log }
+import ./firing_log { Gap, decode_log }
 import ./memory { Name, Programs }
 import ./steps { Step }
 
@@ -71,6 +71,24 @@ pub fn split_shelf(bytes: [u8]) -> (Programs, [u8]) {
 // Whether a log has what's left of a shelf. A whole firing's readings could spell the marker too.
 pub fn has_damaged_shelf(log: [u8]) -> Bool {
   log.contains(marker) and decode_log(log).damaged_bytes() > 0
+}
+
+// Whether a gap in the log has any sign of having been a shelf. This looks harder than
+// `has_damaged_shelf`, since a gap that has none may be removed for good.
+pub fn may_hold_shelf(log: [u8], gap: Gap) -> Bool {
+  damage = log[gap.start..gap.end]
+  damage.contains(marker) or (gap.start == 0 and begins_like_shelf(damage))
+}
+
+// Recognizes a shelf that has no whole marker left.
+fn begins_like_shelf(damage: [u8]) -> Bool {
+  if damage.starts_with(marker[..2]) { return true }
+
+  // A damaged firing's name and steps can pass for a shelved program.
+  if damage.size < marker.size or damage.starts_with("FIRE") { return false }
+  var input = cursor.new(damage[marker.size..])
+  programs = read_entries(edit input) catch _ { return false }
+  not programs.is_empty()
 }
 
 // Returns the shelf that `bytes` begin with, and the size of its record.
