@@ -10,7 +10,9 @@ import ./edits { Edit }
 import ./firing_log { Firing, decode_log }
 import ./firing_views { NoFiring }
 import ./memory { Limits, Name, Programs, SlotCount, Unfit, pack }
-import ./memory_file { LogBlocked, MemoryFile, Unreadable, decode, edited, encode, with_firing }
+import ./memory_file {
+  DamagedShelf, LogBlocked, MemoryFile, Unreadable, cleaned, decode, edited, encode, with_firing,
+}
 import ./program_views
 import ./readings_csv { BadReadings, parse_readings }
 import ./room
@@ -38,6 +40,7 @@ type Command =
   | firings(MatchOptions)  // list the firings, and how they went
   | firing(number: Int, MatchOptions)  // compare a firing with its steps
   | record(name: Name, date: Date, csv: cli.File)  // log a firing, from columns minute,celsius
+  | clean  // remove the damaged bytes from the log
 
 data NewOptions {
   max_steps: SlotCount = 32,    // how many steps the controller holds
@@ -68,25 +71,32 @@ fn create(path: Path, options: NewOptions) -> Text {
 // The file's new contents, and what to print once they're saved.
 data Update { contents: List<u8>, message: Text }
 
+// How much of the log a command has to keep.
+type Keeping = every_byte | readable_firings
+
 // Several potters may change the file at once. `io.update` has them take turns.
-fn update<E>(path: Path, change: readonly fn([u8]) -> Update fails E) -> Text {
+fn update<E>(path: Path, keeping: Keeping, change: readonly fn([u8]) -> Update fails E) -> Text {
   var message = ""
   io.update(path, found => {
     contents = found else fail io.error(path, :missing)
     changed = change(contents)
     message = changed.message
-    successor(contents, changed.contents)
+    successor(contents, changed.contents, keeping)
   })
 
   message
 }
 
-// Every command that saves has to prove that its file can be read, keeps the limits and the log,
-// and touches at most one program.
-fn successor(_before: [u8], take after: List<u8>) -> List<u8> {
+// Every command that saves has to prove that its file can be read, and keeps the limits. It keeps
+// the log too, and touches at most one program, or else it keeps the firings and touches none.
+fn successor(_before: [u8], take after: List<u8>, _keeping: Keeping) -> List<u8> {
   proved require decode(after).catalog.memory.limits == decode(_before).catalog.memory.limits
-  proved require decode(after).log.starts_with(decode(_before).log)
   proved require differ_in_one_at_most(decode(_before).catalog, decode(after).catalog)
+  proved require match _keeping {
+    :every_byte => decode(after).log.starts_with(decode(_before).log)
+    :readable_firings => decode(after).catalog == decode(_before).catalog
+      and decode_log(decode(after).log).firings == decode_log(decode(_before).log).firings
+  }
 
   after
 }
@@ -106,7 +116,7 @@ fn refusal(file: MemoryFile, typed: Name, request: Edit, take reason: Unfit) -> 
 }
 
 fn save_edit(path: Path, name: Name, request: Edit) -> Text {
-  update(path, found => {
+  update(path, :every_byte, found => {
     contents = edited(found, name, request) catch Unfit(reason) {
       fail refusal(decode(found), name, request, reason)
     }
@@ -119,9 +129,21 @@ fn save_edit(path: Path, name: Name, request: Edit) -> Text {
 
 fn record(path: Path, name: Name, date: Date, csv_path: Path) -> Text {
   readings = parse_readings(io.read_text(csv_path))
-  update(path, found => {
+  update(path, :every_byte, found => {
     recorded = with_firing(found, date, name, readings)
     Update { contents: recorded.contents, message: "Recorded firing {recorded.number}.\n" }
+  })
+}
+
+fn clean(path: Path) -> Text {
+  update(path, :readable_firings, found => {
+    contents = cleaned(found)
+    removed = found.size - contents.size
+    if removed == 0 {
+      return Update { contents, message: "There's nothing to remove.\n" }
+    }
+
+    Update { contents, message: "Removed {removed.with_noun("damaged byte")} from the log.\n" }
   })
 }
 
@@ -151,6 +173,9 @@ fn run(path: Path, command: Command) -> Output {
     io.update never called and io.save_new never called
   }
 
+  // Nothing is cleaned unasked.
+  claim before update(_, keeping, _) { keeping is :every_byte or command is :clean }
+
   text = match command {
     :new(options) => create(path, options)
     :list => program_views.list(open(path).catalog.memory)
@@ -166,6 +191,7 @@ fn run(path: Path, command: Command) -> Output {
     :change(name, number, step) => save_edit(path, name, :change(number, step))
     :delete(name, number) => save_edit(path, name, :delete(number))
     :record(name, date, csv) => record(path, name, date, csv.path())
+    :clean => clean(path)
     :firings(options) =>
       return view_log(path, (_, firings) => firing_views.list(firings, options.tolerance))
     :firing(number, options) => return view_log(path, (current, firings) => {
@@ -201,6 +227,7 @@ fn main() -> u8 {
       edits.BadEdit(reason) => report_error(refused, "{reason}")
       NoFiring(reason) => report_error(refused, "{reason}")
       LogBlocked(reason) => report_error(refused, "refused: {reason}")
+      DamagedShelf(reason) => report_error(refused, "refused: {reason}")
       Unfit(reason) => report_error(refused, "refused: {reason}")
       Refusal(details) => report_refusal(details)
       BadReadings(reason) => report_error(bad_input, "{reason}")

@@ -238,6 +238,11 @@ test "a damaged shelf is warned of, is kept by every save, and stops nothing els
       expect (read_file_bytes("k") else panic("k exists")).contains(damaged[memory_size..])
     }
 
+    expect_failure(
+      "k clean",
+      1,
+      "refused: the damaged bytes include what's left of a shelf, which may be the only copy of its programs",
+    )
     expect run_command("k shelf") == CommandResult {
       exit_code: 4,
       stdout: """
@@ -396,6 +401,7 @@ test "a file that's missing, foreign or in the way is left alone" with scenarios
     expect_failure("k new", 2, "k: it already exists")
     expect_failure("absent list", 2, "absent: no such file or folder")
     expect_failure("absent add a hold:1", 2, "absent: no such file or folder")
+    expect_failure("absent clean", 2, "absent: no such file or folder")
     expect read_file_bytes("absent") is none
 
     write_file("k", "a shopping list")
@@ -413,7 +419,7 @@ test "a file that can't be trusted is refused with the reason, and is left alone
     var contents = concat(["KILN", codec.from_hex(hex) else panic("bad hex")])
     put_checksum(edit contents)
     write_file("k", contents)
-    for command in ["list", "remove a", "record a 2027-01-05 slow.csv"] {
+    for command in ["list", "remove a", "record a 2027-01-05 slow.csv", "clean"] {
       expect_failure("k {command}", 2, "k: the file's programs {reason}")
     }
   })
@@ -556,9 +562,77 @@ test "a firing that a torn record would swallow is refused, and not lost" with s
   })
 }
 
+fn from_hex(hex: Str) -> List<u8> { codec.from_hex(hex) else panic("bad hex") }
+
+test "the warning about a power cut is gone once the log has been cleaned" with scenarios {
+  empty = from_hex("4b494c4e011205140000606a1422")
+  first = from_hex("464952450800010505c387696e6902520258006448000a0000000000")
+    + from_hex("030000000000140000003c007400000166025b457e031e")
+  torn = from_hex("4649524508000106044b61726f02520258006448000a000000000003000000")
+  second = from_hex("4649524508000107044b61726f02520258006448000a000000000003")
+    + from_hex("0000000000140000003c00500000016602570a12642d")
+  stdout = """
+    Firing  Date        Program  Result
+         1  2048-01-05  Çini     on track at every reading
+         2  2048-01-07  Karo     fell behind in step 1, at 1:00
+
+    """
+  scenarios.run(main, autostart: false, () => {
+    write_file("k", empty + first + torn + second)
+    expect run_command("k firings") == CommandResult {
+      exit_code: 4,
+      stdout,
+      stderr: "kiln: skipped 31 damaged bytes in the log, so a firing may be missing\n",
+    }
+
+    expect output_of("k clean") == "Removed 31 damaged bytes from the log.\n"
+    expect output_of("k firings") == stdout
+    expect output_of("k clean") == "There's nothing to remove.\n"
+    expect read_file_bytes("k") == empty + first + second
+
+    write_file("k", concat([empty, first, "F"]))
+    expect output_of("k clean") == "Removed 1 damaged byte from the log.\n"
+    write_file("k", concat([empty, first, torn, second, torn[..6]]))
+    expect output_of("k clean") == "Removed 37 damaged bytes from the log.\n"
+    write_file("k", empty)
+    expect output_of("k clean") == "There's nothing to remove.\n"
+    expect read_file_bytes("k") == empty
+    write_file("k", "minute,celsius\n0,20\n")
+    expect_failure("k clean", 2, "k: this isn't a kiln memory file")
+  })
+}
+
+fn append_torn_record() {
+  write_file("k", concat([read_file_bytes("k") else panic("k exists"), "FIRE!"]))
+}
+
+test "cleaning changes no report, and later damage is warned of again" with scenarios {
+  reports = ["k list", "k shelf", "k show Çini", "k firings", "k firing 1", "k firing 2"]
+  with_kiln(() => {
+    _ = output_of("k record Çini 2027-01-05 slow.csv")
+    append_torn_record()
+    _ = output_of("k record Bisküvi 2027-01-04 slow.csv")
+    _ = output_of("k shelve Çini")
+    _ = output_of("k delete Bisküvi 1")
+    before = reports.map(report => run_command(report).stdout)
+
+    expect output_of("k clean") == "Removed 5 damaged bytes from the log.\n"
+    expect reports.map(report => output_of(report)) == before
+
+    append_torn_record()
+    expect run_command("k firings").exit_code == 4
+  })
+}
+
 test "a wrong command line exits with 2" with scenarios {
-  arguments =
-    each("k", "k add a", "k add a ramp:600@0", "n new --max-steps 0", "n new --max-steps 256")
+  arguments = each(
+    "k",
+    "k add a",
+    "k add a ramp:600@0",
+    "n new --max-steps 0",
+    "n new --max-steps 256",
+    "k clean 1",
+  )
   with_kiln(() => { expect run_command(arguments).exit_code == 2 })
 }
 
@@ -590,6 +664,20 @@ test "two commands at once act as if one ran after the other" (
   with_kiln(() => {
     _ = output_of("k draft Karo hold:7")
     check_concurrent(first.arguments, second.arguments)
+  })
+}
+
+test "cleaning takes its turn with other people's commands" with scenarios {
+  other = each(
+    "k clean",
+    Concurrent.change.arguments,
+    Concurrent.shelve.arguments,
+    Concurrent.record.arguments,
+  )
+  (first, second) = each(("k clean", other), (other, "k clean"))
+  with_kiln(() => {
+    append_torn_record()
+    check_concurrent(first, second)
   })
 }
 
@@ -637,5 +725,14 @@ test "whatever fails, a program that's being moved is in just one place" with sc
     _ = output_of("k draft Karo hold:7")
     _ = output_of("k record Çini 2027-01-05 slow.csv")
     check_all_or_nothing(arguments)
+  })
+}
+
+test "whatever fails, the log is wholly cleaned or as it was" with scenarios {
+  with_kiln(() => {
+    append_torn_record()
+    _ = output_of("k record Çini 2027-01-05 slow.csv")
+    append_torn_record()
+    check_all_or_nothing("k clean")
   })
 }
