@@ -39,6 +39,7 @@ The ticket for `clean` leaves these open, so they were decided without the owner
 - One wrong byte makes all of a shelf's programs unreadable, and there's no repair. Its names are free again, and `shelve` and `draft` start a new shelf.
 - Of a damaged shelf, `shelf` warns for as long as its bytes are in the file, and `firings` and `firing` count them as damage in the log. If both of its ends are destroyed, only they warn.
 - `clean` is refused if the damaged bytes have the shelf's marker in them. So it is if the log begins with the marker's first two bytes, or with any six bytes and then a shelf's readable programs.
+- `clean` writes a large figure as the reports' warning does, as in "1,200 damaged bytes".
 - A record that lacks only the end of its checksum is readable if the next record's `FIRE` happens to supply it. The two then share those bytes, and `clean` leaves them so.
 - An edit to a shared ending needs slots of its own, so even deleting a step can be refused when the memory is full.
 - A hold has no temperature of its own. It keeps the one before it, or the kiln's first reading if it comes first. So the same hold can be shared by programs that reach it at different temperatures.

@@ -233,7 +233,27 @@ def check_full_size():
     assert succeed("firing", 1001).endswith("Result: fell behind in step 250, at 16650:00\n")
 
 
+def check_full_clean():
+    """A full memory and shelf, a firing of a million readings, and 100,000 power cuts."""
+    steps = [(b"H", 4000, 0)] * 255
+    programs = full_memory(steps, {f"{i:03}" + "ş" * 126: i for i in range(255)})
+    programs += shelf_record({f"{i:03}" + "ç" * 126: steps for i in range(255)})
+    records = [firing_record("Çini", steps, [(minute, 20) for minute in range(1_020_001)])]
+    records += [firing_record(f"Karo {i}", steps[:2], [(0, 20), (9, 30)]) for i in range(100_000)]
+
+    # Each torn record lacks its whole checksum, so the next one's marker doesn't complete it.
+    rng = random.Random(3)
+    torn = [record[:rng.randint(1, len(record) - 4)] for record in records]
+    FILE.write_bytes(programs + b"".join(cut + record for cut, record in zip(torn, records)))
+    assert succeed("clean") == f"Removed {sum(map(len, torn)):,} damaged bytes from the log.\n"
+    assert succeed("clean") == "There's nothing to remove.\n"
+    assert FILE.read_bytes() == programs + b"".join(records)
+    assert len(succeed("firings").splitlines()) == len(records) + 1
+    FILE.unlink()
+
+
 check_random_edits()
 check_random_moves()
 check_full_shelf()
 check_full_size()
+check_full_clean()
