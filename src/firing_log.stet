@@ -58,13 +58,57 @@ spec fn has_record(log: [u8], firing: Firing) -> Bool {
   any at in 0..log.size { appears_at(log, record_bytes(firing), at) }
 }
 
+// Where each of a log's records ends.
+spec data Layout { ends: List<Int> }
+
+// Where the first `count` records end.
+spec fn end_of(layout: Layout, count: Int) -> Int { layout.ends.get(count - 1) else 0 }
+
+// The firing's record runs up to `end`, and starts at `after` or shares some of its marker with the
+// bytes before that.
+spec fn follows(log: [u8], after: Int, firing: Firing, end: Int) -> Bool {
+  start = end - record_bytes(firing).size
+  after - marker.size <= start <= after and appears_at(log, record_bytes(firing), start)
+}
+
+spec fn is_laid_out(log: [u8], firings: [Firing], layout: Layout) -> Bool {
+  layout.ends.size == firings.size
+    and end_of(layout, firings.size) == log.size
+    and every at in 0..firings.size {
+      follows(log, end_of(layout, at), firings[at], layout.ends[at])
+    }
+}
+
+// The log has these firings' records, in order, and no byte that's outside them.
+pub spec fn holds_only(log: [u8], firings: [Firing]) -> Bool {
+  any layout: Layout { is_laid_out(log, firings, layout) }
+}
+
+// The gaps are in order, and end by `end`.
+pub spec fn lie_before(gaps: [Gap], end: Int) -> Bool {
+  (every gap in gaps { gap.end <= end })
+    and every at in 1..gaps.size { gaps[at - 1].end <= gaps[at].start }
+}
+
+pub spec fn outside(log: [u8], gaps: [Gap]) -> List<u8> {
+  last = gaps.last() else return log
+  if last.end > log.size { return [] }
+  outside(log[..last.start], gaps[..gaps.size - 1]) + log[last.end..]
+}
+
 // Reads every whole record, and finds the bytes that belong to none.
 pub fn decode_log(log: [u8]) -> FiringLog {
   claim terminates
 
-  // A log with no damage gives all of its firings, in order.
+  // A log with no damage gives all of its firings, in order, even if some share a marker's bytes.
+  claim every written: List<Firing>, layout: Layout {
+    if is_laid_out(log, written, layout) { result.firings == written and result.gaps.is_empty() }
+  }
+
   claim every written: List<Firing> {
     if log == log_bytes(written) { result.firings == written and result.damaged_bytes() == 0 }
+  } by {
+    undamaged_log_holds_only(written)
   }
 
   // However damaged a log is, no firing is made up or altered.
@@ -73,15 +117,27 @@ pub fn decode_log(log: [u8]) -> FiringLog {
   // Nor is one left out unnoticed: the firings and the damage account for the whole log.
   claim log_bytes(result.firings).size + result.damaged_bytes() >= log.size
 
+  // What's outside the gaps is just the firings' records.
+  claim lie_before(result.gaps, log.size)
+  claim holds_only(outside(log, result.gaps), result.firings)
+  claim outside(log, result.gaps).size + result.damaged_bytes() == log.size
+
   var firings = List<Firing>(), gaps = List<Gap>(), read_to = 0, search_from = 0
+  proof undamaged_log_holds_only(firings)
   while log[search_from..].find_bytes(marker) is some(offset) {
     decreases log.size - search_from
-    invariant every written: List<Firing> {
-      if log == log_bytes(written) {
+    invariant 0 <= read_to <= log.size and read_to - marker.size <= search_from
+    invariant lie_before(gaps, read_to)
+    invariant holds_only(outside(log[..read_to], gaps), firings)
+    invariant read_to == 0 or (read_to >= marker.size and lie_before(gaps, read_to - marker.size))
+    invariant outside(log[..read_to], gaps).size + gaps.sum(gap => gap.end - gap.start) == read_to
+    invariant log_bytes(firings).size + gaps.sum(gap => gap.end - gap.start) >= read_to
+    invariant every written: List<Firing>, layout: Layout {
+      if is_laid_out(log, written, layout) {
         firings.is_prefix_of(written)
-          and read_to == log_bytes(firings).size
+          and read_to == end_of(layout, firings.size)
           and gaps.is_empty()
-          and read_to - marker.size <= search_from <= read_to
+          and search_from <= next_start(log, written, layout, firings.size)
       }
     }
 
@@ -89,23 +145,33 @@ pub fn decode_log(log: [u8]) -> FiringLog {
 
     // In an undamaged log, this marker begins the next record, or else it's the last one's
     // checksum.
-    prove every written: List<Firing> {
-      if log == log_bytes(written) {
-        if start == read_to {
+    prove every written: List<Firing>, layout: Layout {
+      if is_laid_out(log, written, layout) {
+        if start == next_start(log, written, layout, firings.size) {
           firings.size < written.size
+            and start <= read_to
             and log[start..].starts_with(record_bytes(written[firings.size]))
         } else {
-          start == read_to - marker.size and begins_no_record(log[start..])
+          start == next_start(log, written, layout, firings.size) - marker.size
+            and begins_no_record(log[start..])
         }
       }
     } by {
-      next_record_follows(log, written, firings.size)
-      if start != read_to { marker_in_checksum_begins_no_record(log, start, read_to) }
+      next_record_follows(log, written, layout, firings.size)
+      if start != next_start(log, written, layout, firings.size) {
+        marker_in_checksum_begins_no_record(
+          log,
+          start,
+          next_start(log, written, layout, firings.size),
+        )
+      }
     }
 
     search_from = start + marker.size
     (firing, size) = read_record(log[start..]) catch _ { continue }
     prove appears_at(log, record_bytes(firing), start)
+    proof record_shape(firing)
+    proof record_is_kept(log, gaps, firings, read_to, start, firing)
     firings.push(firing)
     if start > read_to { gaps.push(Gap { start: read_to, end: start }) }
     read_to = start + size
@@ -115,24 +181,34 @@ pub fn decode_log(log: [u8]) -> FiringLog {
     search_from = read_to - marker.size
   }
 
-  prove every written: List<Firing> {
-    if log == log_bytes(written) { firings.size == written.size }
+  prove every written: List<Firing>, layout: Layout {
+    if is_laid_out(log, written, layout) { firings.size == written.size }
   } by {
-    next_record_follows(log, written, firings.size)
+    next_record_follows(log, written, layout, firings.size)
   }
 
+  spec kept = outside(log[..read_to], gaps)
   if log.size > read_to { gaps.push(Gap { start: read_to, end: log.size }) }
+  prove outside(log, gaps) == kept
   FiringLog { firings, gaps }
 }
 
 // The records are copied and not written anew, since two of them may share a marker's bytes.
 pub fn without_gaps(log: [u8], gaps: [Gap]) -> List<u8> {
+  proved require lie_before(gaps, log.size)
+  claim result == outside(log, gaps)
+
   var kept = List<u8>(), from = 0
-  for gap in gaps {
+  for at, gap in gaps {
+    invariant from == if at == 0 { 0 } else { gaps[at - 1].end }
+    invariant kept == outside(log[..from], gaps[..at])
+
+    proof outside_grows(log, gaps[..at], from, gap.start)
     kept.extend(log[from..gap.start])
     from = gap.end
   }
 
+  proof outside_grows(log, gaps, from, log.size)
   kept.extend(log[from..])
   kept
 }

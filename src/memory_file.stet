@@ -4,8 +4,8 @@ import time { Date }
 import ./catalog { Catalog }
 import ./edits { BadEdit, Edit, apply, is_outcome }
 import ./firing_log {
-  Firing, Readings, decode_log, encode_firing, log_bytes, log_begins_with_marker, log_with_one_more,
-  record_bytes, without_gaps,
+  Firing, Readings, decode_log, encode_firing, first_record_begins_log, holds_only, log_bytes,
+  log_begins_with_marker, log_with_one_more, record_bytes, without_gaps,
 }
 import ./fields {
   Malformed, checksum_bytes, name_bytes, step_bytes, put_checksum, put_name, put_step,
@@ -152,10 +152,42 @@ pub DamagedShelf is Shown {
 
 // Returns the file's contents without the damaged bytes of its log.
 pub fn cleaned(contents: [u8]) -> List<u8> {
+  // The same firings can be read, in the same order, and there's nothing left to warn about.
+  claim if succeeds {
+    (before, after) = (decode_log(decode(contents).log), decode_log(decode(result).log))
+    after.firings == before.firings and after.damaged_bytes() == 0
+  }
+
+  // The programs and the limits keep their very bytes, and only the firings' records follow them.
+  claim if succeeds {
+    (before, after) = (decode(contents), decode(result))
+    after.catalog == before.catalog
+      and result == file_bytes(before.catalog, after.log)
+      and holds_only(after.log, decode_log(before.log).firings)
+  }
+
+  // The file gets shorter by just what the reports skipped, and is the same if that's nothing.
+  claim if decode(contents) returns file {
+    skipped = decode_log(file.log).damaged_bytes()
+    (if succeeds { result.size == contents.size - skipped })
+      and (if skipped == 0 { succeeds and result == contents })
+  }
+
+  // A file that can be read is refused exactly when its damage may hold a shelf.
+  claim if decode(contents) returns file {
+    fails == any gap in decode_log(file.log).gaps { may_hold_shelf(file.log, gap) }
+  }
+
   file = decode(contents)
-  gaps = decode_log(file.log).gaps
-  if gaps.any(gap => may_hold_shelf(file.log, gap)) { fail DamagedShelf {} }
-  encode(MemoryFile { catalog: file.catalog, log: without_gaps(file.log, gaps) })
+  found = decode_log(file.log)
+  for gap in found.gaps {
+    if may_hold_shelf(file.log, gap) { fail DamagedShelf {} }
+  }
+
+  log = without_gaps(file.log, found.gaps)
+  proof first_record_begins_log(log, found.firings)
+  proof firing_begins_no_shelf(log)
+  encode(MemoryFile { catalog: file.catalog, log })
 }
 
 spec fn memory_bytes(limits: Limits, slots: [Slot], starts: Map<Name, Link>) -> List<u8> {

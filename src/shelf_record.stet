@@ -32,7 +32,7 @@ pub spec fn begins_no_shelf(bytes: [u8]) -> Bool {
 }
 
 pub proof fn firing_begins_no_shelf(bytes: [u8]) {
-  require bytes.starts_with("FIRE")
+  require bytes.is_empty() or bytes.starts_with("FIRE")
   claim begins_no_shelf(bytes)
 }
 
@@ -76,6 +76,12 @@ pub fn has_damaged_shelf(log: [u8]) -> Bool {
 // Whether a gap in the log has any sign of having been a shelf. This looks harder than
 // `has_damaged_shelf`, since a gap that has none may be removed for good.
 pub fn may_hold_shelf(log: [u8], gap: Gap) -> Bool {
+  // A marker is always a sign, and it's the only one in a torn firing or after a whole one.
+  claim if log[gap.start..gap.end].contains(marker) { result }
+  claim if gap.start > 0 or log[..gap.end].starts_with("FIRE") {
+    result == log[gap.start..gap.end].contains(marker)
+  }
+
   damage = log[gap.start..gap.end]
   damage.contains(marker) or (gap.start == 0 and begins_like_shelf(damage))
 }

@@ -1,4 +1,4 @@
-// Lemmas about where the records of an undamaged log begin.
+// Lemmas about where the records of an undamaged log begin, and what's left without the damage.
 part of firing_log
 
 // No year is large enough to begin with the marker's first byte.
@@ -7,10 +7,17 @@ proof fn record_shape(firing: Firing) {
   claim record_bytes(firing).starts_with(marker) and record_bytes(firing)[marker.size] != marker[0]
 }
 
-proof fn next_record_follows(log: [u8], written: [Firing], count: Int) {
-  require log == log_bytes(written), 0 <= count <= written.size
+// Where the record after the first `count` begins, or else the log's end.
+spec fn next_start(log: [u8], written: [Firing], layout: Layout, count: Int) -> Int {
+  next = written.get(count) else return log.size
+  end_of(layout, count + 1) - record_bytes(next).size
+}
 
-  spec at = log_bytes(written[..count]).size
+proof fn next_record_follows(log: [u8], written: [Firing], layout: Layout, count: Int) {
+  require is_laid_out(log, written, layout), 0 <= count <= written.size
+
+  spec at = next_start(log, written, layout, count)
+  claim end_of(layout, count) - marker.size <= at <= end_of(layout, count)
   claim if count == written.size {
     at == log.size
   } else {
@@ -21,10 +28,7 @@ proof fn next_record_follows(log: [u8], written: [Firing], count: Int) {
 
   if count < written.size {
     record_shape(written[count])
-    prove log
-      == log_bytes(written[..count])
-        + record_bytes(written[count])
-        + log_bytes(written[count + 1..])
+    prove follows(log, end_of(layout, count), written[count], layout.ends[count])
   }
 }
 
@@ -50,5 +54,103 @@ pub proof fn log_begins_with_marker(firings: [Firing], added: Firing) {
   claim (log_bytes(firings) + record_bytes(added)).starts_with("FIRE")
 
   record_shape(added)
-  next_record_follows(log_bytes(firings), firings, 0)
+  if firings.first() is some(first) {
+    record_shape(first)
+    prove log_bytes(firings) == record_bytes(first) + log_bytes(firings[1..])
+  }
+}
+
+proof fn layout_with_one_more(
+  log: [u8],
+  firings: [Firing],
+  layout: Layout,
+  more: [u8],
+  added: Firing,
+) {
+  require is_laid_out(log, firings, layout),
+    follows(log + more, log.size, added, log.size + more.size)
+  claim is_laid_out(log + more, firings + [added], Layout {
+    ends: layout.ends + [log.size + more.size],
+  })
+
+  prove every at in 0..firings.size {
+    follows(log + more, end_of(layout, at), firings[at], layout.ends[at])
+  } by {
+    prove follows(log, end_of(layout, at), firings[at], layout.ends[at])
+  }
+}
+
+proof fn holds_one_more(log: [u8], firings: [Firing], more: [u8], added: Firing) {
+  require holds_only(log, firings), follows(log + more, log.size, added, log.size + more.size)
+  claim holds_only(log + more, firings + [added])
+
+  prove every layout: Layout {
+    if is_laid_out(log, firings, layout) { holds_only(log + more, firings + [added]) }
+  } by {
+    layout_with_one_more(log, firings, layout, more, added)
+  }
+}
+
+proof fn undamaged_log_holds_only(firings: [Firing]) {
+  claim holds_only(log_bytes(firings), firings)
+
+  if firings.last() is some(last) {
+    earlier = firings[..firings.size - 1]
+    undamaged_log_holds_only(earlier)
+    holds_one_more(log_bytes(earlier), earlier, record_bytes(last), last)
+    prove firings == earlier + [last]
+    prove log_bytes(firings) == log_bytes(earlier) + record_bytes(last)
+  } else {
+    prove is_laid_out(log_bytes(firings), firings, Layout { ends: [] })
+  }
+}
+
+proof fn outside_grows(log: [u8], gaps: [Gap], from: Int, to: Int) {
+  require 0 <= from <= to <= log.size, if gaps.last() is some(last) { last.end <= from }
+  claim outside(log[..to], gaps) == outside(log[..from], gaps) + log[from..to]
+}
+
+proof fn record_is_kept(
+  log: [u8],
+  gaps: [Gap],
+  firings: [Firing],
+  read_to: Size,
+  start: Size,
+  added: Firing,
+) {
+  require read_to <= log.size, read_to - marker.size <= start, lie_before(gaps, min(start, read_to))
+  require holds_only(outside(log[..read_to], gaps), firings)
+  require appears_at(log, record_bytes(added), start)
+
+  spec end = start + record_bytes(added).size
+  spec before = outside(log[..read_to], gaps)
+  spec after = outside(
+    log[..end],
+    if start > read_to { gaps + [Gap { start: read_to, end: start }] } else { gaps },
+  )
+  claim holds_only(after, firings + [added])
+  claim after.size == before.size + end - max(start, read_to)
+
+  record_shape(added)
+  more = log[max(start, read_to)..end]
+  prove log[start..end] == record_bytes(added)
+  if start <= read_to {
+    outside_grows(log, gaps, read_to, end)
+    outside_grows(log, gaps, start, end)
+  }
+
+  prove after == before + more
+  prove after.ends_with(record_bytes(added))
+  holds_one_more(before, firings, more, added)
+}
+
+pub proof fn first_record_begins_log(log: [u8], firings: [Firing]) {
+  require holds_only(log, firings)
+  claim log.is_empty() or log.starts_with("FIRE")
+
+  prove every layout: Layout {
+    if is_laid_out(log, firings, layout) { log.is_empty() or log.starts_with("FIRE") }
+  } by {
+    next_record_follows(log, firings, layout, 0)
+  }
 }
