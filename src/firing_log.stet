@@ -123,7 +123,6 @@ pub fn decode_log(log: [u8]) -> FiringLog {
   claim outside(log, result.gaps).size + result.damaged_bytes() == log.size
 
   var firings = List<Firing>(), gaps = List<Gap>(), read_to = 0, search_from = 0
-  proof undamaged_log_holds_only(firings)
   while log[search_from..].find_bytes(marker) is some(offset) {
     decreases log.size - search_from
     invariant 0 <= read_to <= log.size and read_to - marker.size <= search_from
@@ -199,16 +198,11 @@ pub fn without_gaps(log: [u8], gaps: [Gap]) -> List<u8> {
   claim result == outside(log, gaps)
 
   var kept = List<u8>(), from = 0
-  for at, gap in gaps {
-    invariant from == if at == 0 { 0 } else { gaps[at - 1].end }
-    invariant kept == outside(log[..from], gaps[..at])
-
-    proof outside_grows(log, gaps[..at], from, gap.start)
+  for gap in gaps {
     kept.extend(log[from..gap.start])
     from = gap.end
   }
 
-  proof outside_grows(log, gaps, from, log.size)
   kept.extend(log[from..])
   kept
 }

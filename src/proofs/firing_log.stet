@@ -25,11 +25,6 @@ proof fn next_record_follows(log: [u8], written: [Firing], layout: Layout, count
       and appears_at(log, marker, at)
       and log[at..].starts_with(record_bytes(written[count]))
   }
-
-  if count < written.size {
-    record_shape(written[count])
-    prove follows(log, end_of(layout, count), written[count], layout.ends[count])
-  }
 }
 
 spec fn begins_no_record(bytes: [u8]) -> Bool {
@@ -53,9 +48,7 @@ pub proof fn log_with_one_more(firings: [Firing], added: Firing) {
 pub proof fn log_begins_with_marker(firings: [Firing], added: Firing) {
   claim (log_bytes(firings) + record_bytes(added)).starts_with("FIRE")
 
-  record_shape(added)
   if firings.first() is some(first) {
-    record_shape(first)
     prove log_bytes(firings) == record_bytes(first) + log_bytes(firings[1..])
   }
 }
@@ -72,12 +65,6 @@ proof fn layout_with_one_more(
   claim is_laid_out(log + more, firings + [added], Layout {
     ends: layout.ends + [log.size + more.size],
   })
-
-  prove every at in 0..firings.size {
-    follows(log + more, end_of(layout, at), firings[at], layout.ends[at])
-  } by {
-    prove follows(log, end_of(layout, at), firings[at], layout.ends[at])
-  }
 }
 
 proof fn holds_one_more(log: [u8], firings: [Firing], more: [u8], added: Firing) {
@@ -98,16 +85,7 @@ proof fn undamaged_log_holds_only(firings: [Firing]) {
     earlier = firings[..firings.size - 1]
     undamaged_log_holds_only(earlier)
     holds_one_more(log_bytes(earlier), earlier, record_bytes(last), last)
-    prove firings == earlier + [last]
-    prove log_bytes(firings) == log_bytes(earlier) + record_bytes(last)
-  } else {
-    prove is_laid_out(log_bytes(firings), firings, Layout { ends: [] })
   }
-}
-
-proof fn outside_grows(log: [u8], gaps: [Gap], from: Int, to: Int) {
-  require 0 <= from <= to <= log.size, if gaps.last() is some(last) { last.end <= from }
-  claim outside(log[..to], gaps) == outside(log[..from], gaps) + log[from..to]
 }
 
 proof fn record_is_kept(
@@ -131,16 +109,7 @@ proof fn record_is_kept(
   claim holds_only(after, firings + [added])
   claim after.size == before.size + end - max(start, read_to)
 
-  record_shape(added)
   more = log[max(start, read_to)..end]
-  prove log[start..end] == record_bytes(added)
-  if start <= read_to {
-    outside_grows(log, gaps, read_to, end)
-    outside_grows(log, gaps, start, end)
-  }
-
-  prove after == before + more
-  prove after.ends_with(record_bytes(added))
   holds_one_more(before, firings, more, added)
 }
 
