@@ -62,11 +62,19 @@ The controller appends each firing to the file. `record` does the same from a CS
        4  7:58  17:58  ramp to 100 °C at 80 °C/h   on track
     Result: fell behind in step 2, at 7:20
 
+## Cleaning the log
+A power cut can leave part of a firing's record in the log. `firings` and `firing` skip it and warn, until you remove it with `clean`. The readable firings stay as they are.
+
+    $ kiln kiln.mem clean
+    Removed 31 damaged bytes from the log.
+
+`clean` is refused if it finds a damaged shelf among those bytes, since that may be the only copy of somebody's steps.
+
 ## Exit codes
 0 is success, even if a firing fell behind. 1 means that the request was refused, 2 that the command line is wrong or a file can't be read or saved, 3 that output was lost, and 4 that the report skipped a damaged shelf or a damaged part of the log. A closed pipe gives 141. After 3 or 141, an edit or a firing has still been saved, so don't repeat it.
 
 ## What's proved, and what's tested
-The proofs are about runs that finish. That none panics or runs out of memory is only tested, up to 255 slots, 255 loaded and 255 shelved programs, and a firing of a million readings.
+The proofs are about runs that finish. That none panics or runs out of memory is only tested, up to 255 slots, 255 loaded and 255 shelved programs, a firing of a million readings, and 100,000 torn records.
 
 **Proved,** of programs:
 - An edit that's accepted does just what was asked to its own program. No other program changes, appears, disappears or moves to or from the shelf. That covers `shelve` and `load`, which keep the program's steps, and `draft`. No other edit moves a program.
@@ -85,12 +93,18 @@ The proofs are about runs that finish. That none panics or runs out of memory is
 
 **Proved,** of the file's bytes:
 - A memory and its shelf read back as they were written, and so does a firing's record. Nothing is accepted as any of them unless it's exactly what would be written for it, checksum included. An empty shelf takes no bytes.
-- Whatever follows the memory and isn't a whole shelf is read as the log's bytes. So a damaged shelf is kept wherever the log is.
+- Whatever follows the memory and isn't a whole shelf is read as the log's bytes. So a damaged shelf is kept wherever all of the log is.
 - An edit's new bytes read back as the edited programs and the same log. That's checked again before each save.
 - An undamaged log gives all of its firings, in order. However damaged a log is, each firing that it gives has a whole record there. If those records add up to less than the log, the rest is counted as damage.
 - If the log is undamaged, a firing of any program can be recorded. It reads back with the given date and readings, the program's present steps and the next number. The programs and the earlier firings read back as before.
-- Whatever a command replaces a file with can be read, has the same limits, keeps every byte of the log that it read, and differs in at most one program's steps or place.
+- Whatever a command replaces a file with can be read, has the same limits, and differs in at most one program's steps or place. Unless the command is `clean`, it keeps every byte of the log that it read.
 - A command saves at most once, and only a whole file. `list`, `shelf`, `show`, `firings` and `firing` never save.
+
+**Proved,** of `clean`:
+- The same firings can be read afterwards, byte for byte and in the same order, and no damage is left.
+- The limits and the programs, loaded or shelved, are unchanged.
+- The file gets shorter by just the bytes that the reports skipped. If there are none, `clean` accepts the file and leaves its contents as they were.
+- It's refused if a stretch of damage has the shelf's marker in it. Other damage is never the reason for a refusal, if it begins with `FIRE` or comes after a readable firing. Telling other damage at the log's start from a shelf that has lost both markers is only tested, as is the line that's printed.
 
 **Proved,** of a firing that has been read from the log:
 - Each step takes over where the one before ended, and lasts as long as its rate or its hold says. A ramp's set point stays within a degree of a straight line, and arrives on time.
@@ -105,6 +119,6 @@ The proofs are about runs that finish. That none panics or runs out of memory is
 **Only tested:**
 - That the layout which the proofs use is the one in FORMAT.md, by hand-written files and a second reader.
 - That the checksum notices damage, that `shelf` recognizes a damaged shelf, and that the whole records in a damaged log are found, and quickly.
-- That a crash, a full disk or two people at once leave a whole file, and lose no edit or move that was reported as saved.
+- That a crash, a full disk or two people at once leave a whole file, and lose no edit, move or firing that was reported as saved.
 - That the command line and a CSV file are read correctly, and reach the proved functions as they were meant.
 - The rest of what's printed, including who shares a step, that a program is on the shelf, whether a program has changed since a firing and the warning about damage, and the exit codes.
