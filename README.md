@@ -25,7 +25,7 @@ They share their last two steps. If Bisküvi's hold changes, Çini keeps its own
        3  hold for 10 min                3
        4  ramp to 100 °C at 80 °C/h      0  Bisküvi
 
-Several people can edit at once, but don't edit while the controller may be writing to the file, or its new firing can be lost.
+Several people can edit at once, but don't edit, `record` or `clean` while the controller may be writing to the file, or its new firing can be lost.
 
 There are also `list`, `insert`, `delete`, `replace` and `remove`. See `kiln --help`.
 
@@ -76,6 +76,8 @@ A power cut can leave part of a firing's record in the log. `firings` and `firin
 ## What's proved, and what's tested
 The proofs are about runs that finish. That none panics or runs out of memory is only tested, up to 255 slots, 255 loaded and 255 shelved programs, a firing of a million readings, and 100,000 torn records.
 
+The proofs cover working out a file's new contents. That a command then saves those very contents is only tested.
+
 **Proved,** of programs:
 - An edit that's accepted does just what was asked to its own program. No other program changes, appears, disappears or moves to or from the shelf. That covers `shelve` and `load`, which keep the program's steps, and `draft`. No other edit moves a program.
 - A program that's added, drafted or moved comes last in its new place.
@@ -86,39 +88,40 @@ The proofs are about runs that finish. That none panics or runs out of memory is
 - An edit or a `record` finds a program however its accents were typed, and never under a name that differs otherwise. Unicode's NFC decides which is which. That `show` and `firing` do too is only tested.
 
 **Proved,** of making room:
-- Once the programs that are chosen have been shelved, the request is accepted. If only some of them have been, it isn't.
-- If shelving others would let a refused `add`, `load` or edit of a loaded program succeed, some are chosen. They're all loaded, and the requested program isn't among them.
-- Needs is the number of steps before the longest ending that a loaded program has too.
-- Choosing by the dates of firings, the order of the names, and printing them and Needs are only tested.
+- Once you've shelved the programs that a refusal chooses, your request is accepted. If you shelve only some of them, it isn't. The shelf may not have room for them all.
+- The choice is never empty if shelving others would make room for your `add`, `load` or edit of a loaded program. It has only loaded programs, and never yours.
+- The Needs column of `shelf` counts a program's steps, less the longest ending that a loaded program has too.
+- It's only tested that a refusal always reaches a choice, spares the programs that were fired most recently, and prints the names in order.
 
 **Proved,** of the file's bytes:
 - A memory and its shelf read back as they were written, and so does a firing's record. Nothing is accepted as any of them unless it's exactly what would be written for it, checksum included. An empty shelf takes no bytes.
-- Whatever follows the memory and isn't a whole shelf is read as the log's bytes. So a damaged shelf is kept wherever all of the log is.
+- A damaged shelf counts as part of the log, so edits and `record` keep its bytes.
 - An edit's new bytes read back as the edited programs and the same log. That's checked again before each save.
-- An undamaged log gives all of its firings, in order. However damaged a log is, each firing that it gives has a whole record there. If those records add up to less than the log, the rest is counted as damage.
+- An undamaged log gives all of its firings, in order. However damaged a log is, no firing is made up or altered, and every byte outside the firings that were found is counted as damage.
 - If the log is undamaged, a firing of any program can be recorded. It reads back with the given date and readings, the program's present steps and the next number. The programs and the earlier firings read back as before.
-- Whatever a command replaces a file with can be read, has the same limits, and differs in at most one program's steps or place. Unless the command is `clean`, it keeps every byte of the log that it read.
+- A file's new contents can always be read, and have the same limits. At most one program has changed or moved. Every command but `clean` keeps every byte of the log that it read.
 - A command saves at most once, and only a whole file. `list`, `shelf`, `show`, `firings` and `firing` never save.
 
 **Proved,** of `clean`:
 - The same firings can be read afterwards, byte for byte and in the same order, and no damage is left.
 - The limits and the programs, loaded or shelved, are unchanged.
 - The file gets shorter by just the bytes that the reports skipped. If there are none, `clean` accepts the file and leaves its contents as they were.
-- It's refused if a stretch of damage has the shelf's marker in it. Other damage is never the reason for a refusal, if it begins with `FIRE` or comes after a readable firing. Telling other damage at the log's start from a shelf that has lost both markers is only tested, as is the line that's printed.
+- It's refused if the damage still has either of the markers that begin and end a shelf. Damage with no such marker doesn't stop it, if it comes after a readable firing or begins with `FIRE`, as a firing's record does.
+- It's only tested that every whole firing in a damaged log is found, and that a shelf is recognized without its markers. Whatever isn't recognized is removed for good, such as a shelf that's damaged at both ends and in its programs.
 
 **Proved,** of a firing that has been read from the log:
 - Each step takes over where the one before ended, and lasts as long as its rate or its hold says. A ramp's set point stays within a degree of a straight line, and arrives on time.
 - Each reading after minute 0, up to the program's end, belongs to exactly one step, and is counted there.
 - A reading counts as behind or ahead exactly when it's further than the tolerance from its step's set point.
 - The result says "fell behind" exactly when some reading was behind, with the step and time of the earliest. If none was, the same goes for "ran ahead". It says "on track" exactly when some reading was judged and none was off. It adds that the readings stop, exactly when they do so before the program ends.
-- That result is the last line of `firing`, and is in that firing's row of `firings` before the table is laid out.
+- `firing` ends with that result, and `firings` gives the same one for that firing. Laying out its table is only tested.
 - For a step that was behind or ahead, the figures are right: how many readings, the first, the last, and the one furthest from its set point and by how much. Putting them into the step's row is only tested.
 
 **Checked on every `record`:** even if the log is damaged, the new firing reads back last and the earlier ones are unchanged, or nothing is saved.
 
 **Only tested:**
 - That the layout which the proofs use is the one in FORMAT.md, by hand-written files and a second reader.
-- That the checksum notices damage, that `shelf` recognizes a damaged shelf, and that the whole records in a damaged log are found, and quickly.
+- That the checksum notices damage, that a damaged log is read quickly, and that `shelf` warns of a damaged shelf. It doesn't warn if both of the shelf's markers are damaged.
 - That a crash, a full disk or two people at once leave a whole file, and lose no edit, move or firing that was reported as saved.
 - That the command line and a CSV file are read correctly, and reach the proved functions as they were meant.
 - The rest of what's printed, including who shares a step, that a program is on the shelf, whether a program has changed since a firing and the warning about damage, and the exit codes.
