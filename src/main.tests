@@ -218,6 +218,9 @@ test "the shelf lists its programs in the order that they came, with what each n
   })
 }
 
+const shelf_refusal = "refused: the damaged bytes include what's left of a shelf, which may be the only copy of its programs"
+const shelf_warning = "kiln: skipped a damaged shelf, so programs may be missing\n"
+
 test "a damaged shelf is warned of, is kept by every save, and stops nothing else" with scenarios {
   with_kiln(() => {
     memory_size = (read_file_bytes("k") else panic("k exists")).size
@@ -238,11 +241,7 @@ test "a damaged shelf is warned of, is kept by every save, and stops nothing els
       expect (read_file_bytes("k") else panic("k exists")).contains(damaged[memory_size..])
     }
 
-    expect_failure(
-      "k clean",
-      1,
-      "refused: the damaged bytes include what's left of a shelf, which may be the only copy of its programs",
-    )
+    expect_failure("k clean", 1, shelf_refusal)
     expect run_command("k shelf") == CommandResult {
       exit_code: 4,
       stdout: """
@@ -251,7 +250,7 @@ test "a damaged shelf is warned of, is kept by every save, and stops nothing els
         Slots in use: 4 of 8. Temperature limit: 1100 °C.
 
         """,
-      stderr: "kiln: skipped a damaged shelf, so programs may be missing\n",
+      stderr: shelf_warning,
     }
 
     expect run_command("k firing 1").stdout.ends_with("fell behind in step 2, at 6:40\n")
@@ -599,6 +598,28 @@ test "the warning about a power cut is gone once the log has been cleaned" with 
     expect read_file_bytes("k") == empty
     write_file("k", "minute,celsius\n0,20\n")
     expect_failure("k clean", 2, "k: this isn't a kiln memory file")
+  })
+}
+
+test "a shelf that has lost both of its ends is warned of, and isn't cleaned away" with scenarios {
+  empty = from_hex("4b494c4e011205140000606a1422")
+  remains = from_hex("000000000000000453c4b17202520410003c48000e0000")
+    + from_hex("044b61726f0252026c006448000a0000050c0b00000000000000")
+  firing = from_hex("4649524508000109044b61726f0252026c006448000a000000000003")
+    + from_hex("00000000001400000172026c0000021c0578740e5631")
+  scenarios.run(main, autostart: false, () => {
+    write_file("k", empty + remains + firing)
+    expect_failure("k clean", 1, shelf_refusal)
+    expect run_command("k shelf") == CommandResult {
+      exit_code: 4,
+      stdout: "The shelf is empty.\nSlots in use: 0 of 18. Temperature limit: 1300 °C.\n",
+      stderr: shelf_warning,
+    }
+
+    write_file("k", concat([empty, "FIR", firing, List.filled(9, u8(0))]))
+    expect output_of("k shelf").starts_with("The shelf is empty.\n")
+    expect output_of("k clean") == "Removed 12 damaged bytes from the log.\n"
+    expect read_file_bytes("k") == empty + firing
   })
 }
 
