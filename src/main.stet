@@ -88,7 +88,8 @@ fn update<E>(path: Path, keeping: Keeping, change: readonly fn([u8]) -> Update f
 }
 
 // Every command that saves has to prove that its file can be read, and keeps the limits. It keeps
-// the log too, and touches at most one program, or else it keeps the firings and touches none.
+// the log too, and touches at most one program. Or else it keeps the firings and touches none, and
+// none of the damage may be a shelf.
 fn successor(_before: [u8], take after: List<u8>, _keeping: Keeping) -> List<u8> {
   proved require decode(after).catalog.memory.limits == decode(_before).catalog.memory.limits
   proved require differ_in_one_at_most(decode(_before).catalog, decode(after).catalog)
@@ -96,6 +97,7 @@ fn successor(_before: [u8], take after: List<u8>, _keeping: Keeping) -> List<u8>
     :every_byte => decode(after).log.starts_with(decode(_before).log)
     :readable_firings => decode(after).catalog == decode(_before).catalog
       and decode_log(decode(after).log).firings == decode_log(decode(_before).log).firings
+      and not has_damaged_shelf(decode(_before).log)
   }
 
   after
@@ -150,8 +152,9 @@ fn clean(path: Path) -> Text {
 // What to print, and a warning if a damaged part of the file had to be left out of it.
 data Output { text: Text, warning: Text? = none }
 
-fn view_shelf(path: Path) -> Output {
-  file = open(path)
+fn view_shelf(file: MemoryFile) -> Output {
+  claim (result.warning is not none) == has_damaged_shelf(file.log)
+
   text = program_views.shelf(file.catalog)
   if not has_damaged_shelf(file.log) { return Output { text } }
   Output { text, warning: "skipped a damaged shelf, so programs may be missing" }
@@ -179,7 +182,7 @@ fn run(path: Path, command: Command) -> Output {
   text = match command {
     :new(options) => create(path, options)
     :list => program_views.list(open(path).catalog.memory)
-    :shelf => return view_shelf(path)
+    :shelf => return view_shelf(open(path))
     :show(name) => program_views.show(open(path).catalog, name)
     :add(name, new_steps) => save_edit(path, name, :add(new_steps))
     :draft(name, new_steps) => save_edit(path, name, :draft(new_steps))

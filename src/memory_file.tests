@@ -246,6 +246,31 @@ test "cleaning is refused if a shelf has a changed byte, is cut short or has los
   }
 }
 
+test "whatever is left of a shelf is warned of, and is never cleaned away" (
+  blanked: [u8; 2],
+  filler: u8,
+  changes: List<(u8, u8)>,
+  kept: u8,
+  firings: List<Firing>,
+) {
+  var remains = sample_shelf()
+  size = remains.size
+  for at in 0..size {
+    if at < blanked[0] % size or at >= size - blanked[1] % size { remains[at] = filler }
+  }
+
+  for (at, byte) in changes { remains[at % size] = byte }
+  remains.truncate(size - kept % size)
+
+  // Nothing can tell these from a firing's torn record.
+  if remains.starts_with("FIRE") or "FIRE".bytes.starts_with(remains) { return }
+  if remains == sample_shelf() { return }
+
+  log = remains + firings.flat_map(firing => encode_firing(firing))
+  expect has_damaged_shelf(log)
+  expect cleaned(sample() + log) fails DamagedShelf {}
+}
+
 test "a whole firing that spells the shelf's marker doesn't stop the cleaning" {
   readings: List<Reading> = [
     Reading { minute: 0, celsius: -173 },

@@ -70,17 +70,18 @@ pub fn split_shelf(bytes: [u8]) -> (Programs, [u8]) {
 
 // Whether a log has what's left of a shelf. A whole firing's readings could spell the marker too.
 pub fn has_damaged_shelf(log: [u8]) -> Bool {
+  claim result == any gap in decode_log(log).gaps { may_hold_shelf(log, gap) }
+
   log.contains(marker) and decode_log(log).damaged_bytes() > 0
 }
 
 // Whether a gap in the log has any sign of having been a shelf. This looks harder than
 // `has_damaged_shelf`, since a gap that has none may be removed for good.
 pub fn may_hold_shelf(log: [u8], gap: Gap) -> Bool {
-  // A marker is always a sign, and it's the only one in a torn firing or after a whole one.
-  claim if log[gap.start..gap.end].contains(marker) { result }
-  claim if gap.start > 0 or log[..gap.end].starts_with("FIRE") {
-    result == log[gap.start..gap.end].contains(marker)
-  }
+  // Damage is only ruled out if it has no marker, and it follows a whole firing or begins as one.
+  spec bytes = log[gap.start..gap.end]
+  spec begins_as_firing = bytes.starts_with("FIRE") or "FIR".bytes.starts_with(bytes)
+  claim if gap.start > 0 or begins_as_firing { result == bytes.contains(marker) } else { result }
 
   damage = log[gap.start..gap.end]
   damage.contains(marker) or (gap.start == 0 and begins_like_shelf(damage))
