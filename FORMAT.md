@@ -41,7 +41,7 @@ The program memory holds only the loaded programs, and the rest are here. The co
 
 The programs are in the shelf's order, and share nothing. None is hotter than the controller allows, or has more steps than it has slots.
 
-If what follows the program memory isn't a whole shelf, the shelf is empty and all of those bytes are the log's. So a damaged shelf gives no steps and hides no firing, and stays in the log, where even `clean` won't remove it while it can be recognized. A new shelf goes in front of it. A file with two whole shelves in a row is refused.
+If what follows the program memory isn't a whole shelf, the shelf is empty and all of those bytes are the log's. So a damaged shelf gives no steps and hides no firing, and stays in the log, where even `clean` won't remove it. README.md says which damage may be a shelf. A new shelf goes in front of it. A file with two whole shelves in a row is refused.
 
 ## Log
 The controller appends one record after each firing. It holds its own copy of the steps, so it still says what was meant to happen after the program has been edited or removed.

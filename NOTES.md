@@ -1,9 +1,7 @@
 # Notes
 
 ## Open questions
-The ticket for `clean` leaves these open, so they were decided without the owner.
-- **Should `clean` be able to remove a damaged shelf?** `firings` skips those bytes, so the ticket would remove them, but rule 12 keeps them, and they may be the only copy of somebody's steps. So `clean` refuses such a file and changes nothing, even if a firing is torn too. The reports then go on warning for good.
-- **May `clean` remove what's left of a shelf that can't be recognized any more?** It does, since that can't be told from other damage. It takes damage to both of the shelf's ends and to its programs, or the loss of all but its first byte. The other choice is to refuse any damage that comes before the first readable firing.
+None.
 
 ## Rules that must always hold
 1. Editing my program never changes the steps that anybody else's runs.
@@ -17,7 +15,7 @@ The ticket for `clean` leaves these open, so they were decided without the owner
 9. Shelving and loading, even if interrupted, never lose a program, double it or change its steps, and never touch anybody else's or the log.
 10. The shelf holds at most 255 programs, and the controller could hold each of them alone.
 11. If I shelve the programs that a refusal names, and the shelf has room for them, my request then succeeds. If I leave any one of them loaded, it doesn't.
-12. Damage to the shelf never yields wrong steps, and no save discards the damaged bytes.
+12. Damage to the shelf never yields wrong steps. No save, not even `clean`, discards damage that may be a shelf, and `shelf` warns me of it.
 13. After `clean`, I can read exactly the firings that I could before, each under the same number and with the same report.
 14. `clean` never changes a program or the controller's limits. If it's refused or interrupted, the file is as it was.
 15. Nothing is cleaned unasked. Every command but `clean` keeps every byte of the log.
@@ -37,8 +35,7 @@ The ticket for `clean` leaves these open, so they were decided without the owner
 - A refusal names programs to shelve even if the shelf has no room for them.
 - Nobody uses a copy of this command from before the shelf. It would let you `add` a name that's shelved, and this version would then refuse the file.
 - One wrong byte makes all of a shelf's programs unreadable, and there's no repair. Its names are free again, and `shelve` and `draft` start a new shelf.
-- Of a damaged shelf, `shelf` warns for as long as its bytes are in the file, and `firings` and `firing` count them as damage in the log. If both of its ends are destroyed, only they warn.
-- `clean` is refused if the damaged bytes have the shelf's marker in them. So it is if the log begins with the marker's first two bytes, or with any six bytes and then a shelf's readable programs.
+- `firings` and `firing` count a damaged shelf as damage in the log. A refused `clean` removes nothing, even if a firing is torn too, so the warnings then go on for good.
 - `clean` writes a large figure as the reports' warning does, as in "1,200 damaged bytes".
 - A record that lacks only the end of its checksum is readable if the next record's `FIRE` happens to supply it. The two then share those bytes, and `clean` leaves them so.
 - An edit to a shared ending needs slots of its own, so even deleting a step can be refused when the memory is full.

@@ -68,10 +68,10 @@ A power cut can leave part of a firing's record in the log. `firings` and `firin
     $ kiln kiln.mem clean
     Removed 31 damaged bytes from the log.
 
-`clean` is refused if it finds a damaged shelf among those bytes, since that may be the only copy of somebody's steps.
+Damage may be a shelf if it has the shelf's marker in it. So may the damage that begins the log, unless it starts with `FIRE`, as a firing's record does, or is just `F`, `FI` or `FIR`. On exactly those files, `shelf` warns and `clean` is refused, since the damage may be the only copy of somebody's steps. So a first firing with a damaged start can't be cleaned either.
 
 ## Exit codes
-0 is success, even if a firing fell behind. 1 means that the request was refused, 2 that the command line is wrong or a file can't be read or saved, 3 that output was lost, and 4 that the report skipped a damaged shelf or a damaged part of the log. A closed pipe gives 141. After 3 or 141, an edit or a firing has still been saved, so don't repeat it.
+0 is success, even if a firing fell behind. 1 means that the request was refused, 2 that the command line is wrong or a file can't be read or saved, 3 that output was lost, and 4 that the report skipped a damaged part of the log, or damage that may be a shelf. A closed pipe gives 141. After 3 or 141, an edit or a firing has still been saved, so don't repeat it.
 
 ## What's proved, and what's tested
 The proofs are about runs that finish. That none panics or runs out of memory is only tested, up to 255 slots, 255 loaded and 255 shelved programs, a firing of a million readings, and 100,000 torn records.
@@ -106,8 +106,8 @@ The proofs cover working out a file's new contents. That a command then saves th
 - The same firings can be read afterwards, byte for byte and in the same order, and no damage is left.
 - The limits and the programs, loaded or shelved, are unchanged.
 - The file gets shorter by just the bytes that the reports skipped. If there are none, `clean` accepts the file and leaves its contents as they were.
-- It's refused if the damage still has either of the markers that begin and end a shelf. Damage with no such marker doesn't stop it, if it comes after a readable firing or begins with `FIRE`, as a firing's record does.
-- It's only tested that every whole firing in a damaged log is found, and that a shelf is recognized without its markers. Whatever isn't recognized is removed for good, such as a shelf that's damaged at both ends and in its programs.
+- It's refused exactly when some damage may be a shelf, by the rule above, and `shelf` has a warning for exactly those files. Printing that warning is only tested.
+- It's only tested that every whole firing in a damaged log is found, and that the rule covers what's left of a shelf. It misses one whose start has been overwritten with `FIRE` and whose last marker is damaged too.
 
 **Proved,** of a firing that has been read from the log:
 - Each step takes over where the one before ended, and lasts as long as its rate or its hold says. A ramp's set point stays within a degree of a straight line, and arrives on time.
@@ -121,7 +121,7 @@ The proofs cover working out a file's new contents. That a command then saves th
 
 **Only tested:**
 - That the layout which the proofs use is the one in FORMAT.md, by hand-written files and a second reader.
-- That the checksum notices damage, that a damaged log is read quickly, and that `shelf` warns of a damaged shelf. It doesn't warn if both of the shelf's markers are damaged.
+- That the checksum notices damage, and that a damaged log is read quickly.
 - That a crash, a full disk or two people at once leave a whole file, and lose no edit, move or firing that was reported as saved.
 - That the command line and a CSV file are read correctly, and reach the proved functions as they were meant.
 - The rest of what's printed, including who shares a step, that a program is on the shelf, whether a program has changed since a firing and the warning about damage, and the exit codes.

@@ -16,7 +16,7 @@ import ./memory_file {
 import ./program_views
 import ./readings_csv { BadReadings, parse_readings }
 import ./room
-import ./shelf_record { has_damaged_shelf }
+import ./shelf_record { may_have_shelf }
 import ./steps { Celsius, Step }
 
 // Edits the firing programs in a kiln controller's memory file, and checks its logged firings.
@@ -97,7 +97,7 @@ fn successor(_before: [u8], take after: List<u8>, _keeping: Keeping) -> List<u8>
     :every_byte => decode(after).log.starts_with(decode(_before).log)
     :readable_firings => decode(after).catalog == decode(_before).catalog
       and decode_log(decode(after).log).firings == decode_log(decode(_before).log).firings
-      and not has_damaged_shelf(decode(_before).log)
+      and not may_have_shelf(decode(_before).log)
   }
 
   after
@@ -153,11 +153,11 @@ fn clean(path: Path) -> Text {
 data Output { text: Text, warning: Text? = none }
 
 fn view_shelf(file: MemoryFile) -> Output {
-  claim (result.warning is not none) == has_damaged_shelf(file.log)
+  claim (result.warning is not none) == may_have_shelf(file.log)
 
   text = program_views.shelf(file.catalog)
-  if not has_damaged_shelf(file.log) { return Output { text } }
-  Output { text, warning: "skipped a damaged shelf, so programs may be missing" }
+  if not may_have_shelf(file.log) { return Output { text } }
+  Output { text, warning: "skipped damaged bytes that may be a shelf, so programs may be missing" }
 }
 
 fn view_log<E>(path: Path, view: fn(Catalog, [Firing]) -> Text fails E) -> Output {

@@ -218,8 +218,11 @@ test "the shelf lists its programs in the order that they came, with what each n
   })
 }
 
-const shelf_refusal = "refused: the damaged bytes include what's left of a shelf, which may be the only copy of its programs"
-const shelf_warning = "kiln: skipped a damaged shelf, so programs may be missing\n"
+const shelf_refusal =
+  "refused: some of the damaged bytes may be a shelf, and the only copy of its programs"
+
+const shelf_warning =
+  "kiln: skipped damaged bytes that may be a shelf, so programs may be missing\n"
 
 test "a damaged shelf is warned of, is kept by every save, and stops nothing else" with scenarios {
   with_kiln(() => {
@@ -257,11 +260,32 @@ test "a damaged shelf is warned of, is kept by every save, and stops nothing els
   })
 }
 
-test "a damaged log isn't taken for a damaged shelf" with scenarios {
+test "shelf warns of just the damage that clean is refused for" with scenarios {
+  (damage, is_warned_of_first, is_warned_of_later) = each(
+    (concat(["F"]), false, false),
+    (concat(["FI"]), false, false),
+    (concat(["FIR"]), false, false),
+    (concat(["FIRE!"]), false, false),
+    (concat(["FF"]), true, false),
+    (concat(["FIR!"]), true, false),
+    (concat(["junk"]), true, false),
+    (from_hex("ff"), true, false),
+    (concat(["FIRE!", from_hex("ff53484c46ff")]), true, true),
+  )
+  is_first = each(true, false)
   with_kiln(() => {
-    empty = output_of("k shelf")
-    write_file("k", concat([read_file_bytes("k") else panic("k exists"), each("FIRE!", "junk")]))
-    expect output_of("k shelf") == empty
+    stdout = output_of("k shelf")
+    if not is_first { _ = output_of("k record Çini 2027-01-05 slow.csv") }
+    whole = read_file_bytes("k") else panic("k exists")
+    write_file("k", whole + damage)
+    if (if is_first { is_warned_of_first } else { is_warned_of_later }) {
+      expect run_command("k shelf") == CommandResult { exit_code: 4, stdout, stderr: shelf_warning }
+      expect_failure("k clean", 1, shelf_refusal)
+    } else {
+      expect output_of("k shelf") == stdout
+      _ = output_of("k clean")
+      expect read_file_bytes("k") == whole
+    }
   })
 }
 

@@ -13,7 +13,7 @@ import ./fields {
 }
 import ./memory { Limits, Memory, Name, SlotCount, Unfit, fits_in_byte, unpack }
 import ./shelf_record {
-  begins_no_shelf, encode_shelf, firing_begins_no_shelf, may_hold_shelf, shelf_bytes, split_shelf,
+  begins_no_shelf, encode_shelf, firing_begins_no_shelf, may_have_shelf, shelf_bytes, split_shelf,
 }
 import ./slots { Link, Slot }
 
@@ -146,7 +146,7 @@ pub data DamagedShelf {}
 
 pub DamagedShelf is Shown {
   fn text(self) -> Text {
-    "the damaged bytes include what's left of a shelf, which may be the only copy of its programs"
+    "some of the damaged bytes may be a shelf, and the only copy of its programs"
   }
 }
 
@@ -173,17 +173,13 @@ pub fn cleaned(contents: [u8]) -> List<u8> {
       and (if skipped == 0 { succeeds and result == contents })
   }
 
-  // A file that can be read is refused exactly when its damage may hold a shelf.
-  claim if decode(contents) returns file {
-    fails == any gap in decode_log(file.log).gaps { may_hold_shelf(file.log, gap) }
-  }
+  // A file that can be read is refused exactly when its damage may be a shelf.
+  claim if decode(contents) returns file { fails == may_have_shelf(file.log) }
 
   file = decode(contents)
-  found = decode_log(file.log)
-  for gap in found.gaps {
-    if may_hold_shelf(file.log, gap) { fail DamagedShelf {} }
-  }
+  if may_have_shelf(file.log) { fail DamagedShelf {} }
 
+  found = decode_log(file.log)
   log = without_gaps(file.log, found.gaps)
   proof first_record_begins_log(log, found.firings)
   proof firing_begins_no_shelf(log)

@@ -1,7 +1,7 @@
 import codec
 import ./memory { Programs, pack }
 import ./firing_log { FiringLog, Reading }
-import ./shelf_record { has_damaged_shelf }
+import ./shelf_record { may_have_shelf }
 
 // Writes a file by hand, from its bytes in hex. This adds the magic and the checksum.
 fn file_of(hex: Str) -> List<u8> {
@@ -76,7 +76,7 @@ test "a shelf with any changed byte gives no steps, and is noticed and kept" {
       var damaged = sample_shelf()
       damaged[at] ^= u8(flipped)
       expect_kept_as_damage(damaged)
-      expect has_damaged_shelf(damaged)
+      expect may_have_shelf(damaged)
     }
   }
 }
@@ -95,7 +95,7 @@ test "a firing whose readings spell the shelf's marker isn't a damaged shelf" (f
     Reading { minute: 0x484C_46FF, celsius: 0 },
   ]
   log = encode_firing(Firing { ..firing, readings })
-  expect log.contains(sample_shelf()[..6]) and not has_damaged_shelf(log)
+  expect log.contains(sample_shelf()[..6]) and not may_have_shelf(log)
 }
 
 test "a malformed shelf is damage, even with a good checksum" {
@@ -180,7 +180,7 @@ test "cleaning removes damage anywhere, and leaves an untidy memory and the shel
   filler: u8,
 ) {
   programs = file_of("01 20 0514  02 480063000001 48001e0000ff  01 016101") + sample_shelf()
-  var damaged = copy programs, whole = copy programs
+  var damaged = concat([programs, "FIRE"]), whole = copy programs
   for at, size in sizes {
     damaged.grow_by(size, filler)
     if firings.get(at) is some(firing) {
@@ -190,6 +190,14 @@ test "cleaning removes damage anywhere, and leaves an untidy memory and the shel
   }
 
   expect cleaned(damaged) == whole and cleaned(whole) == whole
+
+  // Unless the first damage begins as a firing does, it may be a shelf.
+  damaged.remove_range(programs.size, programs.size + "FIRE".size)
+  if sizes[0] == 0 or (sizes[0], filler) == (1, 'F') {
+    expect cleaned(damaged) == whole
+  } else {
+    expect cleaned(damaged) fails DamagedShelf {}
+  }
 }
 
 test "cleaning keeps the readable firings, wherever records were cut" (
@@ -201,19 +209,28 @@ test "cleaning keeps the readable firings, wherever records were cut" (
     record
   })
 
-  expect decode_log(decode(cleaned(sample() + log)).log)
-    == FiringLog { firings: decode_log(log).firings, gaps: [] }
+  // A record that's cut inside its marker spoils the start of the damage, if more damage follows.
+  found = decode_log(log)
+  first_size = found.gaps.first_where(gap => gap.start == 0)?.end else 0
+  if log.starts_with("FIRE") or "FIR".starts_with(log[..first_size]) {
+    expect decode_log(decode(cleaned(sample() + log)).log) == FiringLog { ..found, gaps: [] }
+  } else {
+    expect cleaned(sample() + log) fails DamagedShelf {}
+  }
 }
 
-// With the size of its name changed, this firing reads like a shelf of one program.
-test "a first firing is cleaned away, wherever it was cut or changed" {
+test "a first firing is cleaned away, wherever it was cut or changed, unless its marker changed" {
   record = encode_firing(short_firing(20))
   for at in 0..record.size {
     expect cleaned(concat([sample(), record[..at]])) == sample()
     for flipped in 1..=255 {
       var damaged = copy record
       damaged[at] ^= u8(flipped)
-      expect cleaned(sample() + damaged) == sample()
+      if at < "FIRE".size {
+        expect cleaned(sample() + damaged) fails DamagedShelf {}
+      } else {
+        expect cleaned(sample() + damaged) == sample()
+      }
     }
   }
 }
@@ -236,7 +253,7 @@ test "cleaning is refused if a shelf has a changed byte, is cut short or has los
     var changed = copy shelf
     changed[at] ^= 1
     remains.push(changed)
-    if at >= 2 { remains.push(copy shelf[..at]) }
+    if at >= 1 { remains.push(copy shelf[..at]) }
   }
 
   programs = if each(false, true) { sample() + shelf_of("01  0164 00") } else { sample() }
@@ -267,7 +284,7 @@ test "whatever is left of a shelf is warned of, and is never cleaned away" (
   if remains == sample_shelf() { return }
 
   log = remains + firings.flat_map(firing => encode_firing(firing))
-  expect has_damaged_shelf(log)
+  expect may_have_shelf(log)
   expect cleaned(sample() + log) fails DamagedShelf {}
 }
 

@@ -68,34 +68,24 @@ pub fn split_shelf(bytes: [u8]) -> (Programs, [u8]) {
   fail Malformed {}
 }
 
-// Whether a log has what's left of a shelf. A whole firing's readings could spell the marker too.
-pub fn has_damaged_shelf(log: [u8]) -> Bool {
-  claim result == any gap in decode_log(log).gaps { may_hold_shelf(log, gap) }
+// Whether any of a log's damage may be what's left of a shelf.
+pub fn may_have_shelf(log: [u8]) -> Bool {
+  claim result == any gap in decode_log(log).gaps { may_be_shelf(log, gap) }
 
-  log.contains(marker) and decode_log(log).damaged_bytes() > 0
+  // Most logs needn't be decoded.
+  if log.starts_with("FIRE") and not log.contains(marker) { return false }
+  decode_log(log).gaps.any(gap => may_be_shelf(log, gap))
 }
 
-// Whether a gap in the log has any sign of having been a shelf. This looks harder than
-// `has_damaged_shelf`, since a gap that has none may be removed for good.
-pub fn may_hold_shelf(log: [u8], gap: Gap) -> Bool {
+// A damaged shelf stays at the start of the log, and may have lost both of its markers.
+fn may_be_shelf(log: [u8], gap: Gap) -> Bool {
   // Damage is only ruled out if it has no marker, and it follows a whole firing or begins as one.
   spec bytes = log[gap.start..gap.end]
   spec begins_as_firing = bytes.starts_with("FIRE") or "FIR".bytes.starts_with(bytes)
   claim if gap.start > 0 or begins_as_firing { result == bytes.contains(marker) } else { result }
 
   damage = log[gap.start..gap.end]
-  damage.contains(marker) or (gap.start == 0 and begins_like_shelf(damage))
-}
-
-// Recognizes a shelf that has no whole marker left.
-fn begins_like_shelf(damage: [u8]) -> Bool {
-  if damage.starts_with(marker[..2]) { return true }
-
-  // A damaged firing's name and steps can pass for a shelved program.
-  if damage.size < marker.size or damage.starts_with("FIRE") { return false }
-  var input = cursor.new(damage[marker.size..])
-  programs = read_entries(edit input) catch _ { return false }
-  not programs.is_empty()
+  damage.contains(marker) or (gap.start == 0 and not "FIRE".starts_with(damage.first_items(4)))
 }
 
 // Returns the shelf that `bytes` begin with, and the size of its record.
