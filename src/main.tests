@@ -537,6 +537,44 @@ test "the list of firings has each one's result, at the tolerance that's asked f
   })
 }
 
+// Writes rows such as "0,20" to the file r.csv, and returns the command that records them.
+fn recording(name: Str, date: Str, rows: Str) -> Text {
+  write_file("r.csv", "minute,celsius\n{rows.replace(" ", "\n")}\n")
+  "k record {name} {date} r.csv"
+}
+
+test "readings after the end hide neither a runaway nor hours that went unmeasured" with scenarios {
+  with_kiln(() => {
+    _ = output_of("k add Karo ramp:620@100 hold:10")
+    for (date, rows) in [
+      ("2048-01-09", "0,20 370,620 540,1400"),
+      ("2048-01-13", "0,20 5,28 371,30"),
+      ("2048-01-15", "0,20 310,536 371,635"),
+      ("2048-01-16", "0,20 309,535 371,636"),
+      ("2048-01-26", "0,20 60,80 371,636 380,800 540,800"),
+      ("2048-01-28", "0,20 5,28"),
+      ("2048-02-17", "0,20 540,40"),
+    ] {
+      _ = output_of(recording("Karo", date, rows))
+    }
+
+    expect output_of("k firings") == """
+      Firing  Date        Program  Result
+           1  2048-01-09  Karo     on track at every reading; overheated after the end, to 1400 °C at 9:00
+           2  2048-01-13  Karo     on track at every reading; no readings from 0:05 to the end at 6:10
+           3  2048-01-15  Karo     on track at every reading
+           4  2048-01-16  Karo     on track at every reading; no readings from 5:09 to the end at 6:10; overheated after the end, to 636 °C at 6:11
+           5  2048-01-26  Karo     fell behind in step 1, at 1:00; no readings from 1:00 to the end at 6:10; overheated after the end, to 800 °C at 6:20
+           6  2048-01-28  Karo     on track at every reading; the readings stop at 0:05 of 6:10
+           7  2048-02-17  Karo     no readings to compare; no readings from 0:00 to the end at 6:10
+
+      """
+    expect output_of("k firing 4 --tolerance 0").ends_with("to 636 °C at 6:11\n")
+    expect output_of("k firing 4 --tolerance 16").ends_with("to the end at 6:10\n")
+    expect not output_of("k firings --tolerance 780").contains("overheated")
+  })
+}
+
 test "a damaged log is kept by edits, and its whole firings are still reported" with scenarios {
   with_kiln(() => {
     write_file("k", concat([read_file_bytes("k") else panic("k exists"), "FIRE!"]))
