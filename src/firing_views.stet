@@ -4,7 +4,7 @@ import ./catalog { Catalog }
 import ./firing_log { Firing }
 import ./matching { Outcome, match_firing }
 import ./steps { Celsius }
-import ./verdicts { Direction, drift, verdict }
+import ./verdicts { Direction, drift, is_overheated, verdict }
 
 pub data NoFiring { number: Int, firing_count: Size }
 
@@ -25,12 +25,12 @@ fn list_rows(firings: [Firing], tolerance: Celsius) -> List<List<Text>> {
   claim every index, firing in firings {
     result[index + 1] is [number, _, _, told]
       and number == "{index + 1}"
-      and told == summary(firing, match_firing(firing, tolerance))
+      and told == summary(firing, match_firing(firing, tolerance), tolerance)
   }
 
   var rows: List<List<Text>> = [["Firing", "Date", "Program", "Result"]]
   for index, firing in firings {
-    told = summary(firing, match_firing(firing, tolerance))
+    told = summary(firing, match_firing(firing, tolerance), tolerance)
     rows.push(["{index + 1}", "{firing.date}", firing.name, told])
   }
 
@@ -44,7 +44,9 @@ pub fn show(catalog: Catalog, firings: [Firing], number: Int, tolerance: Celsius
   // The result depends on the firing's own steps, and not on the programs as they are now.
   claim if succeeds {
     asked_for = firings[number - 1]
-    result.ends_with("Result: {summary(asked_for, match_firing(asked_for, tolerance))}\n")
+    result.ends_with(
+      "Result: {summary(asked_for, match_firing(asked_for, tolerance), tolerance)}\n"
+    )
   }
 
   if not (1 <= number <= firings.size) { fail NoFiring { number, firing_count: firings.size } }
@@ -74,7 +76,7 @@ pub fn show(catalog: Catalog, firings: [Firing], number: Int, tolerance: Celsius
 
   report
     + unicode.format_table(rows, [:right, :right, :right])
-    + "Result: {summary(firing, outcomes)}\n"
+    + "Result: {summary(firing, outcomes, tolerance)}\n"
 }
 
 fn findings(outcome: Outcome) -> List<Text> {
@@ -105,28 +107,27 @@ fn drift_lines(direction: Direction, outcome: Outcome) -> List<Text> {
   ]
 }
 
-fn summary(firing: Firing, outcomes: [Outcome]) -> Text {
+fn summary(firing: Firing, outcomes: [Outcome], tolerance: Celsius) -> Text {
+  spec added = caveats(firing, outcomes, tolerance)
   claim if verdict(outcomes) is :off(:behind, number, minute) {
-    result == "fell behind in step {number}, at {clock(minute)}{early_stop(firing, outcomes)}"
+    result == "fell behind in step {number}, at {clock(minute)}{added}"
   } else {
     not result.starts_with("fell behind")
   }
 
   claim if verdict(outcomes) is :off(:ahead, number, minute) {
-    result == "ran ahead in step {number}, at {clock(minute)}{early_stop(firing, outcomes)}"
+    result == "ran ahead in step {number}, at {clock(minute)}{added}"
   } else {
     not result.starts_with("ran ahead")
   }
 
   claim if verdict(outcomes) is :on_track {
-    result == "on track at every reading{early_stop(firing, outcomes)}"
+    result == "on track at every reading{added}"
   } else {
     not result.starts_with("on track")
   }
 
-  claim if verdict(outcomes) is :nothing_to_compare {
-    result == "no readings to compare{early_stop(firing, outcomes)}"
-  }
+  claim if verdict(outcomes) is :nothing_to_compare { result == "no readings to compare{added}" }
 
   words = match verdict(outcomes) {
     :off(:behind, number, minute) => "fell behind in step {number}, at {clock(minute)}"
@@ -135,7 +136,19 @@ fn summary(firing: Firing, outcomes: [Outcome]) -> Text {
     :nothing_to_compare => "no readings to compare"
   }
 
-  words + early_stop(firing, outcomes)
+  words + caveats(firing, outcomes, tolerance)
+}
+
+// What to add to any verdict.
+fn caveats(firing: Firing, outcomes: [Outcome], _tolerance: Celsius) -> Text {
+  // A verdict only stands alone if the last hour was measured, and the kiln didn't overheat after.
+  spec end = outcomes.last()?.stage.end else 0
+  claim if result.is_empty() {
+    (any reading in firing.readings { end - 60 <= reading.minute <= end })
+      and every reading in firing.readings { not is_overheated(reading, firing, end, _tolerance) }
+  }
+
+  early_stop(firing, outcomes)
 }
 
 // What to add to the verdict if the readings stop before the program ends.

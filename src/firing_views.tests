@@ -14,7 +14,7 @@ fn firing_of(pairs: [(u32, i16)]) -> Firing {
 
 fn summary_of(pairs: [(u32, i16)]) -> Text {
   firing = firing_of(pairs)
-  summary(firing, match_firing(firing, 15))
+  summary(firing, match_firing(firing, 15), 15)
 }
 
 test "falling behind comes before running ahead" {

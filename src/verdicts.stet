@@ -164,3 +164,12 @@ fn readings_off(direction: Direction, outcome: Outcome) -> [Reading] {
     :ahead => outcome.ahead
   }
 }
+
+// The reading came after the program's end, and was too hot for any part of the firing.
+pub spec fn is_overheated(reading: Reading, firing: Firing, end: Int, tolerance: Celsius) -> Bool {
+  reading.minute > end
+    and reading.celsius > firing.readings[0].celsius + tolerance
+    and every step in firing.steps {
+      if step is :ramp(target, _) { reading.celsius > target + tolerance }
+    }
+}
