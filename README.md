@@ -62,6 +62,10 @@ The controller appends each firing to the file. `record` does the same from a CS
        4  7:58  17:58  ramp to 100 °C at 80 °C/h   on track
     Result: fell behind in step 2, at 7:20
 
+The result adds "the readings stop" if they do so before the program ends. Readings after the end belong to no step, but where there are some, these may be added, in this order:
+- `; no readings from 0:05 to the end at 6:10`, if the last reading up to the end is more than 60 minutes before it.
+- `; overheated after the end, to 1400 °C at 9:00`, if one is more than the tolerance above both the first reading and every ramp's target. It gives the hottest, and the earliest if they tie.
+
 ## Cleaning the log
 A power cut can leave part of a firing's record in the log. `firings` and `firing` skip it and warn, until you remove it with `clean`. The readable firings stay as they are.
 
@@ -114,6 +118,7 @@ The proofs cover working out a file's new contents. That a command then saves th
 - Each reading after minute 0, up to the program's end, belongs to exactly one step, and is counted there.
 - A reading counts as behind or ahead exactly when it's further than the tolerance from its step's set point.
 - The result says "fell behind" exactly when some reading was behind, with the step and time of the earliest. If none was, the same goes for "ran ahead". It says "on track" exactly when some reading was judged and none was off. It adds that the readings stop, exactly when they do so before the program ends.
+- It adds each of the two warnings about readings after the end exactly when it applies, and their figures are right. Putting them into words is only tested.
 - `firing` ends with that result, and `firings` gives the same one for that firing. Laying out its table is only tested.
 - For a step that was behind or ahead, the figures are right: how many readings, the first, the last, and the one furthest from its set point and by how much. Putting them into the step's row is only tested.
 

@@ -4,7 +4,7 @@ import ./catalog { Catalog }
 import ./firing_log { Firing }
 import ./matching { Outcome, match_firing }
 import ./steps { Celsius }
-import ./verdicts { Direction, drift, is_overheated, verdict }
+import ./verdicts { Direction, drift, is_overheated, overheating, unmeasured_from, verdict }
 
 pub data NoFiring { number: Int, firing_count: Size }
 
@@ -140,15 +140,23 @@ fn summary(firing: Firing, outcomes: [Outcome], tolerance: Celsius) -> Text {
 }
 
 // What to add to any verdict.
-fn caveats(firing: Firing, outcomes: [Outcome], _tolerance: Celsius) -> Text {
+fn caveats(firing: Firing, outcomes: [Outcome], tolerance: Celsius) -> Text {
   // A verdict only stands alone if the last hour was measured, and the kiln didn't overheat after.
-  spec end = outcomes.last()?.stage.end else 0
+  spec ends_at = outcomes.last()?.stage.end else 0
   claim if result.is_empty() {
-    (any reading in firing.readings { end - 60 <= reading.minute <= end })
-      and every reading in firing.readings { not is_overheated(reading, firing, end, _tolerance) }
+    (any reading in firing.readings { ends_at - 60 <= reading.minute <= ends_at })
+      and every reading in firing.readings {
+        not is_overheated(reading, firing, ends_at, tolerance)
+      }
   }
 
-  early_stop(firing, outcomes)
+  claim result
+    == early_stop(firing, outcomes)
+      + gap_warning(firing, ends_at)
+      + heat_warning(firing, ends_at, tolerance)
+
+  end = outcomes.last()?.stage.end else 0
+  early_stop(firing, outcomes) + gap_warning(firing, end) + heat_warning(firing, end, tolerance)
 }
 
 // What to add to the verdict if the readings stop before the program ends.
@@ -166,6 +174,20 @@ fn early_stop(firing: Firing, outcomes: [Outcome]) -> Text {
   }
 
   ""
+}
+
+fn gap_warning(firing: Firing, end: Int) -> Text {
+  claim result.is_empty() == (unmeasured_from(firing.readings, end) is none)
+
+  minute = unmeasured_from(firing.readings, end) else return ""
+  "; no readings from {clock(minute)} to the end at {clock(end)}"
+}
+
+fn heat_warning(firing: Firing, end: Int, tolerance: Celsius) -> Text {
+  claim result.is_empty() == (overheating(firing, end, tolerance) is none)
+
+  peak = overheating(firing, end, tolerance) else return ""
+  "; overheated after the end, to {peak.celsius} °C at {clock(peak.minute)}"
 }
 
 // Hours and minutes since the firing began.

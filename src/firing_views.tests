@@ -1,6 +1,7 @@
 import time { Date }
 import ./firing_log { Reading }
 import ./memory { Limits, Programs, pack }
+import ./steps { Step }
 
 // From 20 °C, this reaches 120 °C at 1:00 and holds until 1:30.
 fn firing_of(pairs: [(u32, i16)]) -> Firing {
@@ -27,7 +28,29 @@ test "a firing whose readings stop early doesn't pass for a finished one" {
   expect summary_of([(0, 20), (89, 120)])
     == "on track at every reading; the readings stop at 1:29 of 1:30"
   expect summary_of([(0, 20)]) == "no readings to compare; the readings stop at 0:00 of 1:30"
-  expect summary_of([(0, 20), (91, 120)]) == "no readings to compare"
+  expect summary_of([(0, 20), (91, 120)])
+    == "no readings to compare; no readings from 0:00 to the end at 1:30"
+  expect summary_of([(0, 20), (30, 70), (91, 120)]) == "on track at every reading"
+}
+
+test "overheating is judged by the first reading and every ramp, and is added to any result" {
+  (steps, pairs, expected): (List<Step>, List<(u32, i16)>, Text) = each(
+    ([], [(0, 20), (1, 35)], "no readings to compare"),
+    ([], [(0, 20), (1, 36)], "no readings to compare; overheated after the end, to 36 °C at 0:01"),
+    (
+      [:hold(1)],
+      [(0, -30), (1, 900), (2, -14)],
+      "ran ahead in step 1, at 0:01; overheated after the end, to -14 °C at 0:02",
+    ),
+    ([:ramp(20, 6000)], [(0, 120), (1, 20), (2, 135)], "on track at every reading"),
+    (
+      [:ramp(120, 6000), :ramp(20, 6000)],
+      [(0, 20), (2, 20), (3, 135)],
+      "on track at every reading",
+    ),
+  )
+  firing = Firing { ..firing_of(pairs), steps }
+  expect summary(firing, match_firing(firing, 15), 15) == expected
 }
 
 test "a step may be both behind and ahead, or have nothing to judge" {

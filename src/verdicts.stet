@@ -165,6 +165,26 @@ fn readings_off(direction: Direction, outcome: Outcome) -> [Reading] {
   }
 }
 
+const max_unmeasured_minutes = 60
+
+// Returns the minute of the last reading up to the program's end, if that's over an hour before it
+// and the readings go on afterwards.
+pub fn unmeasured_from(readings: Readings, end: Int) -> u32? {
+  require end >= 0
+  claim (result is not none)
+    == ((any reading in readings { reading.minute > end })
+      and not any reading in readings { end - 60 <= reading.minute <= end })
+  claim if result is some(minute) {
+    minute <= end
+      and (any reading in readings { reading.minute == minute })
+      and not any reading in readings { minute < reading.minute <= end }
+  }
+
+  first_after = try readings.find_where(reading => reading.minute > end)
+  minute = readings[first_after - 1].minute
+  if end - minute > max_unmeasured_minutes { minute } else { none }
+}
+
 // The reading came after the program's end, and was too hot for any part of the firing.
 pub spec fn is_overheated(reading: Reading, firing: Firing, end: Int, tolerance: Celsius) -> Bool {
   reading.minute > end
@@ -172,4 +192,28 @@ pub spec fn is_overheated(reading: Reading, firing: Firing, end: Int, tolerance:
     and every step in firing.steps {
       if step is :ramp(target, _) { reading.celsius > target + tolerance }
     }
+}
+
+// Returns the hottest of the overheated readings, and the earliest if they tie.
+pub fn overheating(firing: Firing, end: Int, tolerance: Celsius) -> Reading? {
+  claim if result is some(peak) {
+    firing.readings.has(peak) and is_overheated(peak, firing, end, tolerance)
+  }
+
+  claim every reading in firing.readings {
+    if is_overheated(reading, firing, end, tolerance) {
+      result is some(peak)
+        and reading.celsius <= peak.celsius
+        and if reading.celsius == peak.celsius { peak.minute <= reading.minute }
+    }
+  }
+
+  first_after = try firing.readings.find_where(reading => reading.minute > end)
+  peak = try firing.readings[first_after..].max_by(reading => reading.celsius)
+  var highest = Int(firing.readings[0].celsius)
+  for step in firing.steps {
+    if step is :ramp(target, _) { highest = max(highest, target) }
+  }
+
+  if peak.celsius > highest + tolerance { peak } else { none }
 }
