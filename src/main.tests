@@ -575,6 +575,31 @@ test "readings after the end hide neither a runaway nor hours that went unmeasur
   })
 }
 
+test "a kiln that goes cold in a hold has fallen behind, even after cooling" with scenarios {
+  with_kiln(() => {
+    _ = output_of("k add Kupa ramp:1020@1000 ramp:920@100 hold:60")
+    _ = output_of(recording("Kupa", "2048-03-08", "0,20 60,1020 120,920 180,600"))
+    expect output_of("k firing 1").ends_with("Result: fell behind in step 3, at 3:00\n")
+
+    // This kiln is still warm, so its first ramp cools.
+    _ = output_of("k remove Kupa")
+    _ = output_of("k add Lale ramp:80@60 hold:120 ramp:600@100")
+    _ = output_of(recording("Lale", "2048-03-09", "0,85 5,80 35,100 65,80 125,35"))
+    _ = output_of("k remove Lale")
+    expect output_of("k firing 2") == """
+      Firing 2: Lale on 2048-03-09, from 85 °C, with a tolerance of 15 °C
+      The program has since been changed or removed. These were its steps on the day.
+      Step  From    To  Meant to                    Result
+         1  0:00  0:05  ramp to 80 °C at 60 °C/h    on track
+         2  0:05  2:05  hold for 120 min            behind at 2 of 3 readings (0:35 to 2:05)
+                                                      at worst 45 °C too cold, at 2:05
+         3  2:05  7:17  ramp to 600 °C at 100 °C/h  no readings
+      Result: fell behind in step 2, at 0:35; the readings stop at 2:05 of 7:17
+
+      """
+  })
+}
+
 test "a damaged log is kept by edits, and its whole firings are still reported" with scenarios {
   with_kiln(() => {
     write_file("k", concat([read_file_bytes("k") else panic("k exists"), "FIRE!"]))
