@@ -89,6 +89,23 @@ pub proof fn verdict_is_true(firing: Firing, tolerance: Celsius) {
   first_off_is_earliest(:ahead, outcomes, stages, firing, tolerance)
 }
 
+// Whatever came before it, a hold that was too cold is never called on track or ahead.
+pub proof fn cold_hold_fell_behind(firing: Firing, tolerance: Celsius) {
+  claim every stage in schedule(
+    firing.readings[0].celsius,
+    firing.steps,
+  ), reading in firing.readings {
+    if stage.step is :hold(_)
+        and is_during(stage, reading)
+        and reading.celsius < stage.from - tolerance {
+      verdict(match_firing(firing, tolerance)) is :off(:behind, _, minute)
+        and minute <= reading.minute
+    }
+  }
+
+  verdict_is_true(firing, tolerance)
+}
+
 pub fn verdict(outcomes: [Outcome]) -> Verdict {
   first_off(:behind, outcomes) else first_off(:ahead, outcomes) else {
     if outcomes.any(outcome => outcome.reading_count > 0) { :on_track } else { :nothing_to_compare }
