@@ -19,7 +19,7 @@ None.
 13. After `clean`, I can read exactly the firings that I could before, each under the same number and with the same report.
 14. `clean` never changes a program or the controller's limits. If it's refused or interrupted, the file is as it was.
 15. Nothing is cleaned unasked. Every command but `clean` keeps every byte of the log.
-16. If my kiln overheated after its program, the result is never just "on track" or "ran ahead".
+16. If my kiln was too cold in a hold, or overheated after its program, the result is never just "on track" or "ran ahead".
 
 ## Other rules
 - The card is out of the controller while anyone edits. A firing that the controller appended during an edit could be lost.
@@ -44,7 +44,8 @@ None.
 - Deleting a program's last remaining step leaves it empty, and it then finishes at once.
 - A firing's schedule starts from its reading at minute 0. A ramp's time is rounded up to a whole minute.
 - A reading at the minute where one step ends belongs to that step. Readings after the program's end belong to no step. A program with no steps ends at minute 0.
-- Behind means too cold while heating, or too hot while cooling, and ahead is the opposite. A hold has the direction of the last ramp that moved, or heating if there was none.
+- In a ramp, behind means too cold while heating, or too hot while cooling, and ahead is the opposite.
+- In any hold, too cold is behind. Too hot is behind if the last ramp that moved was cooling, and then both are counted together. Otherwise it's ahead.
 - Firings are numbered in the log's order, counting only those that can be read.
 - `record` is refused if a damaged record would run into the new one and hide it. That needs its checksum to match by chance, about 1 time in 4 billion. If the controller appended the new one, it's hidden, and the reports count the rest of it as damage.
 - A name may look like a step, so `add ramp:950@60 hold:10` adds a program with that name and one step.

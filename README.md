@@ -116,11 +116,11 @@ The proofs cover working out a file's new contents. That a command then saves th
 **Proved,** of a firing that has been read from the log:
 - Each step takes over where the one before ended, and lasts as long as its rate or its hold says. A ramp's set point stays within a degree of a straight line, and arrives on time.
 - Each reading after minute 0, up to the program's end, belongs to exactly one step, and is counted there.
-- A reading counts as behind or ahead exactly when it's further than the tolerance from its step's set point.
+- A reading counts as behind or ahead exactly when it's further than the tolerance from its step's set point. If one was too cold in a hold, the result is "fell behind".
 - The result says "fell behind" exactly when some reading was behind, with the step and time of the earliest. If none was, the same goes for "ran ahead". It says "on track" exactly when some reading was judged and none was off. It adds that the readings stop, exactly when they do so before the program ends.
 - It adds each of the two warnings about readings after the end exactly when it applies, and their figures are right. Putting them into words is only tested.
 - `firing` ends with that result, and `firings` gives the same one for that firing. Laying out its table is only tested.
-- For a step that was behind or ahead, the figures are right: how many readings, the first, the last, and the one furthest from its set point and by how much. Putting them into the step's row is only tested.
+- For a step that was behind or ahead, the figures are right: how many readings, the first, the last, and the one furthest from its set point either way, the earliest if they tie, and by how much. Putting them into the step's row is only tested.
 
 **Checked on every `record`:** even if the log is damaged, the new firing reads back last and the earlier ones are unchanged, or nothing is saved.
 

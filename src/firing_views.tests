@@ -81,6 +81,18 @@ test "the worst reading is the furthest from its own set point, and the earliest
     == ["ahead at 1 of 1 reading (1:01)", "  at worst 16 °C too hot, at 1:01"]
 }
 
+test "in a hold after cooling, the worst is the furthest either way, and the earliest if two tie" {
+  (first, second, worst) = each(
+    (-30, 30, "30 °C too cold, at 1:10"),
+    (30, -30, "30 °C too hot, at 1:10"),
+    (-30, 31, "31 °C too hot, at 1:20"),
+    (30, -31, "31 °C too cold, at 1:20"),
+  )
+  firing = firing_of([(0, 220), (70, i16(120 + first)), (80, i16(120 + second))])
+  expect findings(match_firing(firing, 15)[2])
+    == ["behind at 2 of 2 readings (1:10 to 1:20)", "  at worst {worst}"]
+}
+
 // How a reading differs from its set point. The tolerance is 15 °C.
 table Miss | degrees: i16 {
   missing  | 0

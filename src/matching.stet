@@ -7,29 +7,37 @@ import ./steps { Celsius }
 pub data Outcome {
   stage: Stage,
   reading_count: Size,
-  behind: List<Reading>,  // too cold while heating, or too hot while cooling
-  ahead: List<Reading>,   // the other way around
+  behind: List<Reading>,  // too cold while heating or holding, or too hot while or after cooling
+  ahead: List<Reading>,   // off in any other way
 }
 
 pub spec fn is_during(stage: Stage, reading: Reading) -> Bool {
   stage.start < reading.minute <= stage.end
 }
 
-pub spec fn is_too_cold(stage: Stage, reading: Reading, tolerance: Celsius) -> Bool {
+spec fn is_too_cold(stage: Stage, reading: Reading, tolerance: Celsius) -> Bool {
   is_during(stage, reading) and reading.celsius < stage.set_point(reading.minute) - tolerance
 }
 
-pub spec fn is_too_hot(stage: Stage, reading: Reading, tolerance: Celsius) -> Bool {
+spec fn is_too_hot(stage: Stage, reading: Reading, tolerance: Celsius) -> Bool {
   is_during(stage, reading) and reading.celsius > stage.set_point(reading.minute) + tolerance
+}
+
+pub spec fn is_behind(stage: Stage, reading: Reading, tolerance: Celsius) -> Bool {
+  (is_too_cold(stage, reading, tolerance) and (stage.step is :hold(_) or not stage.is_cooling))
+    or (is_too_hot(stage, reading, tolerance) and stage.is_cooling)
+}
+
+pub spec fn is_ahead(stage: Stage, reading: Reading, tolerance: Celsius) -> Bool {
+  (is_too_cold(stage, reading, tolerance) or is_too_hot(stage, reading, tolerance))
+    and not is_behind(stage, reading, tolerance)
 }
 
 // The outcome has every reading that was off by more than the tolerance, and no other. It counts
 // all that were taken during its step.
 pub spec fn is_fair(outcome: Outcome, readings: [Reading], tolerance: Celsius) -> Bool {
-  cold = readings.filter(reading => is_too_cold(outcome.stage, reading, tolerance))
-  hot = readings.filter(reading => is_too_hot(outcome.stage, reading, tolerance))
-  (outcome.behind, outcome.ahead)
-      == if outcome.stage.is_cooling { (hot, cold) } else { (cold, hot) }
+  outcome.behind == readings.filter(reading => is_behind(outcome.stage, reading, tolerance))
+    and outcome.ahead == readings.filter(reading => is_ahead(outcome.stage, reading, tolerance))
     and outcome.reading_count == readings.count(reading => is_during(outcome.stage, reading))
 }
 
@@ -62,7 +70,12 @@ fn match_stage(stage: Stage, readings: [Reading], tolerance: Celsius) -> Outcome
     if not stage.covers(reading.minute) { continue }
     outcome.reading_count += 1
     shortfall = Int(stage.set_point(reading.minute)) - reading.celsius
-    lag = if stage.is_cooling { -shortfall } else { shortfall }
+    lag = match (stage.is_cooling, stage.step) {
+      (false, _) => shortfall
+      (true, :ramp(_, _)) => -shortfall
+      (true, :hold(_)) => shortfall.abs()
+    }
+
     if lag > tolerance { outcome.behind.push(reading) }
     if -lag > tolerance { outcome.ahead.push(reading) }
   }

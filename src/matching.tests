@@ -25,7 +25,12 @@ test "behind means too cold on the way up, and too hot on the way down" {
     == [([30], [60]), ([61], []), ([120], [150]), ([160], [])]
 }
 
-test "readings after the program has ended aren't judged" {
+test "too cold is behind in any hold, and too hot is only behind in one after cooling" {
+  expect judge([(0, 20), (61, 104), (62, 136), (151, 4), (152, 36)])
+    == [([], []), ([61], [62]), ([], []), ([151, 152], [])]
+}
+
+test "readings after the program has ended belong to no step" {
   expect judge([(0, 20), (161, 900), (4_294_967_295, -900)]).all(each => each == ([], []))
 }
 
@@ -75,7 +80,8 @@ test "matches a controller that's played minute by minute" (
     readings.push(reading)
     counts[index] += 1
     if error.abs() <= tolerance { continue }
-    if (error > 0) == is_falling { behind[index].push(reading) } else { ahead[index].push(reading) }
+    is_lag = (error < 0 and program[index] is :hold(_)) or (error > 0) == is_falling
+    if is_lag { behind[index].push(reading) } else { ahead[index].push(reading) }
   }
 
   steps = program.map(step => match step {

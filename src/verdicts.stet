@@ -1,6 +1,6 @@
 // What a potter is told about a firing, once its readings have been matched against its steps.
 import ./firing_log { Firing, Reading, Readings }
-import ./matching { Outcome, is_during, is_fair, is_too_cold, is_too_hot, match_firing }
+import ./matching { Outcome, is_ahead, is_behind, is_during, is_fair, match_firing }
 import ./schedule { Stage, Temperature, is_schedule, schedule, stages_are_in_order }
 import ./steps { Celsius }
 
@@ -21,9 +21,9 @@ pub data Drift {
 }
 
 spec fn is_off(direction: Direction, stage: Stage, reading: Reading, tolerance: Celsius) -> Bool {
-  match (direction, stage.is_cooling) {
-    (:behind, false) | (:ahead, true) => is_too_cold(stage, reading, tolerance)
-    (:behind, true) | (:ahead, false) => is_too_hot(stage, reading, tolerance)
+  match direction {
+    :behind => is_behind(stage, reading, tolerance)
+    :ahead => is_ahead(stage, reading, tolerance)
   }
 }
 
@@ -129,11 +129,12 @@ spec fn describes(drift: Drift, stage: Stage, off: [Reading]) -> Bool {
       error = (Int(reading.celsius) - stage.set_point(reading.minute)).abs()
       drift.first_minute <= reading.minute <= drift.last_minute
         and error <= drift.worst_excess.abs()
+        and if error == drift.worst_excess.abs() { drift.worst_minute <= reading.minute }
     }
 }
 
 // A step's drift is reported exactly when some reading was off that way. It has the number of those
-// readings, the earliest, the latest and the one that was furthest from its set point.
+// readings, the earliest, the latest and the first that was furthest from its set point.
 pub proof fn drift_is_true(
   direction: Direction,
   outcome: Outcome,

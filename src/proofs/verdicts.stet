@@ -51,8 +51,8 @@ proof fn fair_outcome_lists_all_off(
     tolerance,
   )
 
-  filter_keeps_order(readings, reading => is_too_cold(outcome.stage, reading, tolerance))
-  filter_keeps_order(readings, reading => is_too_hot(outcome.stage, reading, tolerance))
+  filter_keeps_order(readings, reading => is_behind(outcome.stage, reading, tolerance))
+  filter_keeps_order(readings, reading => is_ahead(outcome.stage, reading, tolerance))
 }
 
 proof fn first_off_is_earliest(
