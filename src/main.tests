@@ -476,6 +476,23 @@ test "a firing needs a program and good readings" with scenarios {
   })
 }
 
+test "ditto marks in a file's notes don't drop a reading" with scenarios {
+  notes = "minute,celsius,note\n0,20,shut\n60,120,\"\n120,150,\"\n370,620,end\n"
+  with_kiln(() => {
+    _ = output_of("k add Karo ramp:620@100 hold:10")
+    write_file("notes.csv", notes)
+    expect_failure(
+      "k record Karo 2027-01-05 notes.csv",
+      2,
+      "the readings can't be read: a quote isn't closed, on line 3 (a quoted cell can't run over a line break)",
+    )
+
+    write_file("notes.csv", notes.replace(`"`, `"shut, as ""before"""`))
+    _ = output_of("k record Karo 2027-01-05 notes.csv")
+    expect output_of("k firing 1").ends_with("Result: fell behind in step 1, at 2:00\n")
+  })
+}
+
 test "a report shows where a firing fell behind, even after its program is edited" with scenarios {
   heading = "Firing 1: Çini on 2027-01-05, from 20 °C, with a tolerance of 15 °C\n"
   note = "The program has since been changed or removed. These were its steps on the day.\n"
