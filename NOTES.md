@@ -1,7 +1,7 @@
 # Notes
 
 ## Open questions
-None.
+- **Is a blank row one of "every row of my file", in rule 17?** It's taken not to be, so `record` skips a blank line, and a row of only empty cells such as `,,`. They hold no reading, and spreadsheets write them. The other choice is to reject such a file.
 
 ## Rules that must always hold
 1. Editing my program never changes the steps that anybody else's runs.
@@ -20,6 +20,7 @@ None.
 14. `clean` never changes a program or the controller's limits. If it's refused or interrupted, the file is as it was.
 15. Nothing is cleaned unasked. Every command but `clean` keeps every byte of the log.
 16. If my kiln was too cold in a hold, or overheated after its program, the result is never just "on track" or "ran ahead".
+17. `record` logs a reading for every row of my file, or logs nothing.
 
 ## Other rules
 - The card is out of the controller while anyone edits. A firing that the controller appended during an edit could be lost.
@@ -49,4 +50,4 @@ None.
 - Firings are numbered in the log's order, counting only those that can be read.
 - `record` is refused if a damaged record would run into the new one and hide it. That needs its checksum to match by chance, about 1 time in 4 billion. If the controller appended the new one, it's hidden, and the reports count the rest of it as damage.
 - A name may look like a step, so `add ramp:950@60 hold:10` adds a program with that name and one step.
-- Readings in a CSV file are whole minutes and whole degrees, in the columns `minute` and `celsius`, with commas between. They start at minute 0 and go forward.
+- Readings in a CSV file are whole minutes and whole degrees, in the columns `minute` and `celsius`, with commas between. They start at minute 0 and go forward. A lone CR in a quoted cell counts as a line break.

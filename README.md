@@ -66,6 +66,8 @@ The result adds "the readings stop" if they do so before the program ends. Readi
 - `; no readings from 0:05 to the end at 6:10`, if the last reading up to the end is more than 60 minutes before it.
 - `; overheated after the end, to 1400 °C at 9:00`, if one is more than the tolerance above both the first reading and every ramp's target. It gives the hottest, and the earliest if they tie.
 
+`record` rejects a file in which a quoted cell runs over a line break, even if that was meant, and names the line where the cell starts. Otherwise two ditto marks (") in a column of notes would swallow the rows between them. Quoted cells within one line work.
+
 ## Cleaning the log
 A power cut can leave part of a firing's record in the log. `firings` and `firing` skip it and warn, until you remove it with `clean`. The readable firings stay as they are.
 
@@ -128,5 +130,5 @@ The proofs cover working out a file's new contents. That a command then saves th
 - That the layout which the proofs use is the one in FORMAT.md, by hand-written files and a second reader.
 - That the checksum notices damage, and that a damaged log is read quickly.
 - That a crash, a full disk or two people at once leave a whole file, and lose no edit, move or firing that was reported as saved.
-- That the command line and a CSV file are read correctly, and reach the proved functions as they were meant.
+- That the command line and a CSV file are read correctly, with a reading for every row, and reach the proved functions as they were meant.
 - The rest of what's printed, including who shares a step, that a program is on the shelf, whether a program has changed since a firing and the warning about damage, and the exit codes.

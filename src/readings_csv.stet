@@ -5,12 +5,18 @@ import ./firing_log { Reading, Readings }
 data Row { minute: u32, celsius: i16 }
 Row is csv.Csv
 
-pub type BadReadings = unreadable(Text) | no_start | out_of_order(minute: u32, previous: u32)
+pub type BadReadings =
+  | unreadable(Text)
+  | open_quote(line: Int)
+  | no_start
+  | out_of_order(minute: u32, previous: u32)
 
 pub BadReadings is Shown {
   fn text(self) -> Text {
     match self {
       :unreadable(reason) => "the readings can't be read: {reason}"
+      :open_quote(line) => "the readings can't be read: a quote isn't closed, on line {line}"
+        + " (a quoted cell can't run over a line break)"
       :no_start => "the readings must begin at minute 0"
       :out_of_order(minute, previous) =>
         "each reading must be later than the last, but minute {minute} follows minute {previous}"
@@ -19,6 +25,9 @@ pub BadReadings is Shown {
 }
 
 pub fn parse_readings(text: Str) -> Readings {
+  // CSV lets a quoted cell run on, so two ditto marks would make one note of the rows between them.
+  if text.lines().find_where(leaves_quote_open) is some(at) { fail BadReadings.open_quote(at + 1) }
+
   rows = csv.decode<Row>(text, ',') catch e { fail BadReadings.unreadable("{e}") }
   if rows.is_empty() or rows[0].minute != 0 { fail BadReadings.no_start }
   for i in 1..rows.size {
@@ -27,6 +36,13 @@ pub fn parse_readings(text: Str) -> Readings {
   }
 
   rows.map(row => Reading { minute: row.minute, celsius: row.celsius })
+}
+
+// A lone CR breaks a line too. Other mistakes are left for `csv.decode` to report.
+fn leaves_quote_open(line: Str) -> Bool {
+  if not line.has('"') { return false }
+  _ = csv.rows(line.cut('\r').0, ',') catch e { return e.kind is :unclosed_quote }
+  false
 }
 
 test "columns are found by name" {

@@ -40,3 +40,19 @@ test "every row gives its reading, or the file is refused" (
 
   expect found == readings and is_sound
 }
+
+test "a cell that runs on is refused at its first line, even if that was meant" {
+  (text, line) = each(
+    ("minute,celsius,note\n0,20,\"shut\nthe door\"\n", 2),
+    ("minute,celsius,note\n0,20,\"\r60,120,\"\n", 2),
+    ("minute,celsius,note\r\n\r\n0,20,\"\r\n60,120,\"shut\"\r\n", 3),
+    ("\u{feff}\"a\nnote\",minute,celsius\n,0,20\n", 1),
+  )
+  expect parse_readings(text) fails :open_quote(found) and found == line
+}
+
+test "a blank line, or a spreadsheet's blank row, isn't a row of readings" {
+  expect parse_readings("minute,celsius,note\n\n0,20,\n,,\n")
+    == [Reading { minute: 0, celsius: 20 }]
+  expect parse_readings("minute,celsius,note\n0,20,\n,,shut\n") fails :unreadable(_)
+}
