@@ -126,6 +126,64 @@ test "a name is found however its accents were typed, and ı isn't i" with scena
   })
 }
 
+test "a forgotten name doesn't swallow a step" with scenarios {
+  verb = each("add", "draft")
+  operands = each(
+    "ramp:950@60 hold:10",
+    "hold:10 ramp:950@60 hold:5",
+    "ramp:950@60",
+    "ramp:950@60 Karo",
+    "ramp:950 hold:10",
+    "hold: hold:10",
+  )
+  with_kiln(() => {
+    expect_failure(
+      "k {verb} {operands}",
+      2,
+      "NAME: looks like a step, but the name comes first (see --help)",
+    )
+  })
+}
+
+test "a name may be much like a step, and one without steps is told of those" with scenarios {
+  verb = each("add", "draft")
+  with_kiln(() => {
+    for name in ["ramp", "holding:1", "Hold:10", "a-ramp:950@60"] {
+      _ = output_of("k {verb} {name} hold:1")
+    }
+
+    expect_failure(
+      "k {verb} Karo",
+      2,
+      "too few arguments for NAME STEPS...: expected at least 2 (see --help)",
+    )
+  })
+}
+
+test "a program that's already named like a step works with every other command" with scenarios {
+  name: Name = each("ramp:950@60", "hold:10")
+  with_kiln(() => {
+    write_file("k", edited(read_file_bytes("k") else panic("k exists"), name, :add([:hold(10)])))
+    for command in [
+      "show NAME",
+      "shelve NAME",
+      "load NAME",
+      "replace NAME hold:2",
+      "insert NAME 1 hold:1",
+      "change NAME 2 hold:3",
+      "delete NAME 1",
+      "record NAME 2027-01-05 slow.csv",
+    ] {
+      _ = output_of("k {command.replace("NAME", name)}")
+    }
+
+    expect saved_steps(name) == "hold:3"
+    for report in ["k list", "k firings", "k firing 1"] { expect output_of(report).contains(name) }
+    _ = output_of("k remove {name}")
+    expect saved_steps(name) == "missing"
+  })
+}
+
 table Spelling | typed: Str {
   whole        | "Çömlek"
   apart        | "C\u{327}o\u{308}mlek"
