@@ -52,7 +52,7 @@ pub fn Catalog.has(self, name: Name) -> Bool { @memory.programs.has(name) or @sh
 // Returns a name as this catalog spells it, since some keyboards send ş as one character and some
 // as two. A name that no program has is returned as it is.
 pub fn Catalog.spelling_of(self, typed: Name) -> Name {
-  claim if @has(typed) { result == typed }
+  claim if @has(typed) or not @has(result) { result == typed }
   claim unicode.nfc(result) == unicode.nfc(typed)
   claim every name: Name {
     if @has(name) and unicode.nfc(name) == unicode.nfc(typed) { @has(result) }

@@ -17,7 +17,7 @@ import ./program_views
 import ./readings_csv { BadReadings, parse_readings }
 import ./room
 import ./shelf_record { may_have_shelf }
-import ./steps { Celsius, Step }
+import ./steps { Celsius, Step, begins_like_step }
 
 // Edits the firing programs in a kiln controller's memory file, and checks its logged firings.
 // A step is ramp:CELSIUS@RATE, with the rate in °C an hour, or hold:MINUTES.
@@ -93,6 +93,14 @@ fn update<E>(path: Path, keeping: Keeping, change: readonly fn([u8]) -> Update f
 fn successor(_before: [u8], take after: List<u8>, _keeping: Keeping) -> List<u8> {
   proved require decode(after).catalog.memory.limits == decode(_before).catalog.memory.limits
   proved require differ_in_one_at_most(decode(_before).catalog, decode(after).catalog)
+
+  // No new program takes a step for its name.
+  proved require every name: Name {
+    if decode(after).catalog.has(name) and begins_like_step(name) {
+      decode(_before).catalog.has(name)
+    }
+  }
+
   proved require match _keeping {
     :every_byte => decode(after).log.starts_with(decode(_before).log)
     :readable_firings => decode(after).catalog == decode(_before).catalog
@@ -118,6 +126,8 @@ fn refusal(file: MemoryFile, typed: Name, request: Edit, take reason: Unfit) -> 
 }
 
 fn save_edit(path: Path, name: Name, request: Edit) -> Text {
+  proved require if request is :add(_) | :draft(_) { not begins_like_step(name) }
+
   update(path, :every_byte, found => {
     contents = edited(found, name, request) catch Unfit(reason) {
       fail refusal(decode(found), name, request, reason)

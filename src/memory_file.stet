@@ -54,6 +54,15 @@ pub fn edited(contents: [u8], typed: Name, request: Edit) -> List<u8> {
     }
   }
 
+  // Only `add` and `draft` bring in a name, and it's the one that was typed.
+  claim if succeeds {
+    every name: Name {
+      if decode(result).catalog.has(name) and not decode(contents).catalog.has(name) {
+        name == typed and request is :add(_) | :draft(_)
+      }
+    }
+  }
+
   // It's only refused if the file can't be read, or no layout could hold the outcome.
   claim if decode(contents) returns before {
     every wanted: Catalog {
@@ -63,7 +72,15 @@ pub fn edited(contents: [u8], typed: Name, request: Edit) -> List<u8> {
 
   file = decode(contents)
   name = file.catalog.spelling_of(typed)
-  encode(MemoryFile { catalog: apply(file.catalog, name, request), log: file.log })
+  catalog = apply(file.catalog, name, request)
+  prove every other: Name {
+    other == name or catalog.has(other) == file.catalog.has(other)
+  } by {
+    prove catalog.get(other) == file.catalog.get(other) or other == name
+  }
+
+  prove file.catalog.has(name) or (name == typed and request is :add(_) | :draft(_))
+  encode(MemoryFile { catalog, log: file.log })
 }
 
 // The file's new contents, and the number that the new firing has in them.
@@ -174,6 +191,7 @@ pub fn cleaned(contents: [u8]) -> List<u8> {
   }
 
   // A file that can be read is refused exactly when its damage may be a shelf.
+  claim if succeeds { not may_have_shelf(decode(contents).log) }
   claim if decode(contents) returns file { fails == may_have_shelf(file.log) }
 
   file = decode(contents)

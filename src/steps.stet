@@ -27,6 +27,13 @@ pub Step is FromText {
   }
 }
 
+// Whether a word was meant as a step, even if the rest of it is wrong.
+pub fn begins_like_step(text: Str) -> Bool {
+  claim if Step.read(text) is not none { result }
+
+  text.starts_with("ramp:") or text.starts_with("hold:")
+}
+
 fn parse_u16(digits: Str) -> u16? { u16.of(try digits.parse_digits(10)) }
 
 pub fn Step.description(self) -> Text {
