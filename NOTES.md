@@ -49,5 +49,4 @@
 - In any hold, too cold is behind. Too hot is behind if the last ramp that moved was cooling, and then both are counted together. Otherwise it's ahead.
 - Firings are numbered in the log's order, counting only those that can be read.
 - `record` is refused if a damaged record would run into the new one and hide it. That needs its checksum to match by chance, about 1 time in 4 billion. If the controller appended the new one, it's hidden, and the reports count the rest of it as damage.
-- A name may look like a step, so `add ramp:950@60 hold:10` adds a program with that name and one step.
 - Readings in a CSV file are whole minutes and whole degrees, in the columns `minute` and `celsius`, with commas between. They start at minute 0 and go forward. A lone CR in a quoted cell counts as a line break.

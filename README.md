@@ -27,6 +27,8 @@ They share their last two steps. If Bisküvi's hold changes, Çini keeps its own
 
 Several people can edit at once, but don't edit, `record` or `clean` while the controller may be writing to the file, or its new firing can be lost.
 
+`add` and `draft` reject a name that begins with `ramp:` or `hold:`, since that's a step whose name was forgotten. A program that already has such a name works with every other command.
+
 There are also `list`, `insert`, `delete`, `replace` and `remove`. See `kiln --help`.
 
 ## The shelf
@@ -87,6 +89,7 @@ The proofs cover working out a file's new contents. That a command then saves th
 **Proved,** of programs:
 - An edit that's accepted does just what was asked to its own program. No other program changes, appears, disappears or moves to or from the shelf. That covers `shelve` and `load`, which keep the program's steps, and `draft`. No other edit moves a program.
 - A program that's added, drafted or moved comes last in its new place.
+- No new program gets a name that begins with `ramp:` or `hold:`.
 - No name is both loaded and shelved. The shelf has at most 255 programs, and none is too hot or has more steps than the controller has slots.
 - An edit is accepted if it makes sense for that program, and there's any way to lay out the outcome within the limits.
 - In any memory that's packed or accepted from a file, each loaded program's slots run exactly its steps and then stop, and the step and temperature limits are kept. Slots that keep those rules are never refused.

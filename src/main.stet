@@ -28,8 +28,8 @@ type Command =
   | list  // list the loaded programs
   | shelf  // list the shelved programs, and the slots that each needs
   | show(name: Name)  // show a program's steps, and who shares them
-  | add(name: Name, steps: Steps)  // add a program
-  | draft(name: Name, steps: Steps)  // add a program to the shelf
+  | add(name: NewName, steps: Steps)  // add a program
+  | draft(name: NewName, steps: Steps)  // add a program to the shelf
   | shelve(name: Name)  // move a program to the shelf, where it takes no slots
   | load(name: Name)  // move a program from the shelf into the controller
   | replace(name: Name, steps: Steps)  // replace all of a program's steps
@@ -50,6 +50,9 @@ data NewOptions {
 data MatchOptions {
   tolerance: Celsius = 15,  // how many °C a reading may be off
 }
+
+// Older files may have such names, so the other commands take any.
+type NewName = Name where not begins_like_step(it), "looks like a step, but the name comes first"
 
 type Steps = List<Step> where it.size > 0
 
@@ -233,8 +236,18 @@ fn report_refusal(details: Refusal) -> u8 {
   exit_code
 }
 
+// The arguments are counted before they're read, so a lone step never gets to be a NewName.
+fn report_usage(e: cli.Error) -> u8 {
+  is_short = e.reason is :too_few and e.command is "add" | "draft"
+  if is_short and Env.args().last() is some(word) and begins_like_step(word) {
+    return cli.report(cli.invalid("kiln", "NAME: looks like a step, but the name comes first"))
+  }
+
+  cli.report(e)
+}
+
 fn main() -> u8 {
-  options = cli.read<Options>("kiln") catch e { return cli.report(e) }
+  options = cli.read<Options>("kiln") catch e { return report_usage(e) }
   output = run(options.file.path(), options.command) catch e {
     return match e {
       edits.BadEdit(reason) => report_error(refused, "{reason}")
