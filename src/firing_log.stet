@@ -126,6 +126,8 @@ pub fn decode_log(log: [u8]) -> FiringLog {
   while log[search_from..].find_bytes(marker) is some(offset) {
     decreases log.size - search_from
     invariant 0 <= read_to <= log.size and read_to - marker.size <= search_from
+
+    // Outside the gaps, what's been read is just the firings so far.
     invariant lie_before(gaps, read_to)
     invariant holds_only(outside(log[..read_to], gaps), firings)
     invariant read_to == 0 or (read_to >= marker.size and lie_before(gaps, read_to - marker.size))
@@ -168,7 +170,6 @@ pub fn decode_log(log: [u8]) -> FiringLog {
 
     search_from = start + marker.size
     (firing, size) = read_record(log[start..]) catch _ { continue }
-    prove appears_at(log, record_bytes(firing), start)
     proof record_shape(firing)
     proof record_is_kept(log, gaps, firings, read_to, start, firing)
     firings.push(firing)
@@ -186,9 +187,7 @@ pub fn decode_log(log: [u8]) -> FiringLog {
     next_record_follows(log, written, layout, firings.size)
   }
 
-  spec kept = outside(log[..read_to], gaps)
   if log.size > read_to { gaps.push(Gap { start: read_to, end: log.size }) }
-  prove outside(log, gaps) == kept
   FiringLog { firings, gaps }
 }
 

@@ -83,7 +83,6 @@ pub fn to_shelve(catalog: Catalog, firings: [Firing], name: Name, request: Edit)
       every other in named { moved.has(other) }
     }
   } by {
-    outcome_holds_the_rest(catalog, name, request, moved, after, outcome)
     prove is_subset(kept.programs, outcome.memory.programs)
     prove every other in named { is_crowded_out(other, catalog.memory, kept) }
   }

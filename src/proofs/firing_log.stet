@@ -47,10 +47,6 @@ pub proof fn log_with_one_more(firings: [Firing], added: Firing) {
 
 pub proof fn log_begins_with_marker(firings: [Firing], added: Firing) {
   claim (log_bytes(firings) + record_bytes(added)).starts_with("FIRE")
-
-  if firings.first() is some(first) {
-    prove log_bytes(firings) == record_bytes(first) + log_bytes(firings[1..])
-  }
 }
 
 proof fn layout_with_one_more(

@@ -36,22 +36,3 @@ proof fn kept_is_room(
   require every other, _ in catalog.memory.programs { kept.programs.has(other) or moved.has(other) }
   claim has_room(kept, after.memory, name, steps)
 }
-
-// An accepted request's memory holds all that wasn't shelved.
-proof fn outcome_holds_the_rest(
-  catalog: Catalog,
-  name: Name,
-  request: Edit,
-  moved: List<Name>,
-  after: Catalog,
-  outcome: Catalog,
-) {
-  require has_shelved(catalog, moved, after),
-    is_outcome(after, name, request, outcome),
-    not moved.has(name)
-  claim outcome.memory.limits == catalog.memory.limits
-  claim is_as_asked(request, catalog.get(name), outcome.get(name))
-  claim every other, steps in catalog.memory.programs {
-    other == name or moved.has(other) or outcome.memory.programs.get(other) == steps
-  }
-}

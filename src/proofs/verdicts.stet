@@ -92,7 +92,6 @@ proof fn first_off_is_earliest(
     } by {
       prove readings_off(direction, outcomes[i]).has(reading)
       prove at <= i
-      cases at == i
     }
   }
 }
