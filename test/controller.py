@@ -231,6 +231,26 @@ def check_full_size():
     assert read_as_controller() == (programs, 255, log)
     assert len(succeed("firings").splitlines()) == 1002
     assert succeed("firing", 1001).endswith("Result: fell behind in step 250, at 16650:00\n")
+    FILE.unlink()
+
+
+def check_long_runaway():
+    """A million rows have quoted notes, and nearly all come after the program's end."""
+    succeed("new")
+    succeed("add", "Karo", "ramp:620@100", "hold:10")
+    rows = "".join(f'{m},{1400 if m % 600_000 == 0 else 30},"shut, ""so"""\n' for m in range(371, 1_200_001))
+    Path("long.csv").write_text(f'minute,celsius,note\n0,20,\n{rows}1200001,30,"\n1200002,30,"\n')
+    done = kiln("record", "Karo", "2027-01-05", "long.csv")
+    assert done.returncode == 2 and "line 1199633 " in done.stderr, done.stderr
+
+    Path("long.csv").write_text(f"minute,celsius,note\n0,20,\n{rows}")
+    assert succeed("record", "Karo", "2027-01-05", "long.csv") == "Recorded firing 1.\n"
+    result = (
+        "no readings to compare; no readings from 0:00 to the end at 6:10"
+        "; overheated after the end, to 1400 °C at 10000:00\n"
+    )
+    assert succeed("firings").endswith(result) and succeed("firing", 1).endswith(result)
+    FILE.unlink()
 
 
 def check_full_clean():
@@ -244,7 +264,13 @@ def check_full_clean():
     # Each torn record lacks its whole checksum, so the next one's marker doesn't complete it.
     rng = random.Random(3)
     torn = [record[:rng.randint(1, len(record) - 4)] for record in records]
-    FILE.write_bytes(programs + b"".join(cut + record for cut, record in zip(torn, records)))
+    log = b"".join(cut + record for cut, record in zip(torn, records))
+    FILE.write_bytes(programs + b"\0" + log)
+    assert (kiln("shelf").returncode, kiln("clean").returncode) == (4, 1)
+    assert FILE.read_bytes() == programs + b"\0" + log
+
+    FILE.write_bytes(programs + log)
+    succeed("shelf")
     assert succeed("clean") == f"Removed {sum(map(len, torn)):,} damaged bytes from the log.\n"
     assert succeed("clean") == "There's nothing to remove.\n"
     assert FILE.read_bytes() == programs + b"".join(records)
@@ -256,4 +282,5 @@ check_random_edits()
 check_random_moves()
 check_full_shelf()
 check_full_size()
+check_long_runaway()
 check_full_clean()
