@@ -40,8 +40,9 @@ pub fn parse_readings(text: Str) -> Readings {
 
 // A lone CR breaks a line too. Other mistakes are left for `csv.decode` to report.
 fn leaves_quote_open(line: Str) -> Bool {
-  if not line.has('"') { return false }
-  _ = csv.rows(line.cut('\r').0, ',') catch e { return e.kind is :unclosed_quote }
+  (start, _) = line.cut('\r')
+  if start.bytes.count(byte => byte == '"') % 2 == 0 { return false }
+  _ = csv.rows(start, ',') catch e { return e.kind is :unclosed_quote }
   false
 }
 
