@@ -1,32 +1,25 @@
 # Notes
 
-## Open questions
-- **Is a blank row one of "every row of my file", in rule 17?** It's taken not to be, so `record` skips a blank line, and a row of only empty cells such as `,,`. They hold no reading, and spreadsheets write them. The other choice is to reject such a file.
-
 ## Rules that must always hold
-1. Editing my program never changes the steps that anybody else's runs.
+1. Editing, shelving or loading my program never changes anybody else's.
 2. After an edit, my program runs exactly the steps that I asked for. It shares an ending only if every step of that ending is the same.
 3. Every program finishes. None loops, jumps to a missing step or ramps at 0 °C an hour.
-4. A set of programs that needs too many steps, or gets too hot, is refused. One that fits is not.
-5. An edit that's refused or interrupted leaves the file as it was, and no edit loses or alters the log that it found.
-6. A firing is compared with the steps that it was meant to follow on the day, even if the program has changed since.
-7. If my firing fell behind, I'm told in which step and when. If it didn't, I'm not told that it did.
-8. A name belongs to one program, which is either loaded or shelved. The controller's memory holds only the loaded ones, and a file whose shelf is empty has no trace of one.
-9. Shelving and loading, even if interrupted, never lose a program, double it or change its steps, and never touch anybody else's or the log.
-10. The shelf holds at most 255 programs, and the controller could hold each of them alone.
-11. If I shelve the programs that a refusal names, and the shelf has room for them, my request then succeeds. If I leave any one of them loaded, it doesn't.
-12. Damage to the shelf never yields wrong steps. No save, not even `clean`, discards damage that may be a shelf, and `shelf` warns me of it.
-13. After `clean`, I can read exactly the firings that I could before, each under the same number and with the same report.
-14. `clean` never changes a program or the controller's limits. If it's refused or interrupted, the file is as it was.
-15. Nothing is cleaned unasked. Every command but `clean` keeps every byte of the log.
-16. If my kiln was too cold in a hold, or overheated after its program, the result is never just "on track" or "ran ahead".
-17. `record` logs a reading for every row of my file, or logs nothing.
+4. A set of programs that needs too many steps, or gets too hot, is refused. One that fits is not. The shelf holds at most 255 programs, and the controller could hold each of them alone.
+5. A name belongs to one program, which is either loaded or shelved. Moving it never loses it, doubles it or changes its steps. The controller's memory holds only the loaded programs, and an empty shelf takes no bytes.
+6. If I shelve the programs that a refusal names, and the shelf has room for them, my request then succeeds. If I leave any one of them loaded, it doesn't.
+7. A command that's refused, or interrupted before it has saved all of its change, leaves the file as it was.
+8. Every command but `clean` keeps every byte of the log that it found, so nothing is cleaned unasked.
+9. `clean` never changes a program or the controller's limits. Afterwards I can read exactly the firings that I could before, each under the same number and with the same report.
+10. Damage to the shelf never yields wrong steps. No save, not even `clean`, discards damage that may be a shelf, and `shelf` warns me of it.
+11. `record` logs a reading for every row of my file, or logs nothing. A blank line, or a row of only empty cells, isn't a row, and `record` skips it.
+12. A firing is compared with the steps that it was meant to follow on the day, as the log has them, even if the program has changed since.
+13. If my firing fell behind, I'm told in which step and when. If it didn't, I'm not told that it did. If my kiln was too cold in a hold, or overheated after its program, the result is never just "on track" or "ran ahead".
 
 ## Other rules
 - The card is out of the controller while anyone edits. A firing that the controller appended during an edit could be lost.
 - The controller runs each step by the clock, and doesn't wait for a slow kiln. "Behind" is more than 15 °C off that schedule, unless another tolerance is asked for.
 - Each file holds its own limits. A new one has 32 step slots and allows 1,300 °C, unless others are asked for.
-- A file is refused whole, with its firings, if its memory loops or breaks its own limits. So is one whose shelf is undamaged but breaks rule 8 or 10, and one with two undamaged shelves in a row.
+- A file is refused whole, with its firings, if its memory loops or breaks its own limits. So is one whose shelf is undamaged but breaks rule 4 or 5, and one with two undamaged shelves in a row.
 - Names differ by case, and ı isn't i. An accent matches whether it's typed as one character or two, in the log too.
 - Names that only look alike, such as "Çini" and "Çini ", are different programs. So are two spellings of one accent, if something else wrote both into the file, and then a command takes the one that's spelled as it was typed.
 - A memory holds at most 255 slots and 255 programs.
