@@ -1,19 +1,7 @@
-import codec
+import ./samples { firing_of, readings_of, record_of }
 
 fn sample(celsius: i16) -> Firing {
-  Firing {
-    date: Date.of(2027, 1, 5) else panic("that's a date"),
-    name: "a",
-    steps: [:ramp(600, 100)],
-    readings: [Reading { minute: 0, celsius: -2 }, Reading { minute: 10, celsius }],
-  }
-}
-
-// Writes a record by hand, from its bytes in hex. This adds the marker and the checksum.
-fn record_of(hex: Str) -> List<u8> {
-  var record = concat(["FIRE", codec.from_hex(hex.replace(" ", "")) else panic("bad hex")])
-  put_checksum(edit record)
-  record
+  firing_of([:ramp(600, 100)], readings_of([(0, -2), (10, celsius)]))
 }
 
 fn gap_at(start: Size, size: Size) -> List<Gap> {

@@ -1,20 +1,18 @@
-import time { Date }
-import ./firing_log { Reading }
 import ./memory { Limits, Programs, pack }
+import ./samples { firing_of, readings_of }
 import ./steps { Step }
 
+fn empty_catalog() -> Catalog {
+  Catalog(pack(Limits { max_steps: 1, max_celsius: 0 }, Programs()))
+}
+
 // From 20 °C, this reaches 120 °C at 1:00 and holds until 1:30.
-fn firing_of(pairs: [(u32, i16)]) -> Firing {
-  Firing {
-    date: Date.of(2027, 1, 5) else panic("that's a date"),
-    name: "a",
-    steps: [:ramp(120, 100), :hold(0), :hold(30)],
-    readings: pairs.map(((minute, celsius)) => Reading { minute, celsius }),
-  }
+fn sample(pairs: [(u32, i16)]) -> Firing {
+  firing_of([:ramp(120, 100), :hold(0), :hold(30)], readings_of(pairs))
 }
 
 fn summary_of(pairs: [(u32, i16)]) -> Text {
-  firing = firing_of(pairs)
+  firing = sample(pairs)
   summary(firing, match_firing(firing, 15), 15)
 }
 
@@ -49,14 +47,13 @@ test "overheating is judged by the first reading and every ramp, and is added to
       "on track at every reading",
     ),
   )
-  firing = Firing { ..firing_of(pairs), steps }
+  firing = firing_of(steps, readings_of(pairs))
   expect summary(firing, match_firing(firing, 15), 15) == expected
 }
 
 test "a step may be both behind and ahead, or have nothing to judge" {
-  empty = Catalog(pack(Limits { max_steps: 1, max_celsius: 0 }, Programs()))
-  firing = firing_of([(0, 20), (6, 50), (30, 40), (36, 80), (42, 60), (48, 84)])
-  expect show(empty, [firing], 1, 15) == """
+  firing = sample([(0, 20), (6, 50), (30, 40), (36, 80), (42, 60), (48, 84)])
+  expect show(empty_catalog(), [firing], 1, 15) == """
     Firing 1: a on 2027-01-05, from 20 °C, with a tolerance of 15 °C
     The program has since been changed or removed. These were its steps on the day.
     Step  From    To  Meant to                    Result
@@ -73,7 +70,7 @@ test "a step may be both behind and ahead, or have nothing to judge" {
 
 test "the worst reading is the furthest from its own set point, and the earliest if two tie" {
   // These are 20 °C short, 30, 30, 16 and 0. The coldest of them isn't the worst.
-  firing = firing_of([(0, 20), (6, 10), (30, 40), (36, 50), (48, 84), (60, 120), (61, 136)])
+  firing = sample([(0, 20), (6, 10), (30, 40), (36, 50), (48, 84), (60, 120), (61, 136)])
   outcomes = match_firing(firing, 15)
   expect findings(outcomes[0])
     == ["behind at 4 of 5 readings (0:06 to 0:48)", "  at worst 30 °C too cold, at 0:30"]
@@ -88,7 +85,7 @@ test "in a hold after cooling, the worst is the furthest either way, and the ear
     (-30, 31, "31 °C too hot, at 1:20"),
     (30, -31, "31 °C too cold, at 1:20"),
   )
-  firing = firing_of([(0, 220), (70, i16(120 + first)), (80, i16(120 + second))])
+  firing = sample([(0, 220), (70, i16(120 + first)), (80, i16(120 + second))])
   expect findings(match_firing(firing, 15)[2])
     == ["behind at 2 of 2 readings (1:10 to 1:20)", "  at worst {worst}"]
 }
@@ -109,8 +106,7 @@ test "each step's row agrees with its readings and with the result" (errors: [Mi
     if errors[at] != :missing { pairs.push((minute, celsius + errors[at].degrees)) }
   }
 
-  empty = Catalog(pack(Limits { max_steps: 1, max_celsius: 0 }, Programs()))
-  report = show(empty, [firing_of(pairs)], 1, 15)
+  report = show(empty_catalog(), [sample(pairs)], 1, 15)
   for (row, during) in [("ramp to 120 °C at 100 °C/h", 0), ("hold for 30 min", 2)] {
     taken = errors[during..during + 2].filter(error => error != :missing)
     (cold, hot) = (taken.count(error => error == :cold), taken.count(error => error == :hot))
@@ -132,7 +128,6 @@ test "each step's row agrees with its readings and with the result" (errors: [Mi
 }
 
 test "any firing that a log can hold is reported" (firing: Firing, tolerance: Celsius) {
-  empty = Catalog(pack(Limits { max_steps: 1, max_celsius: 0 }, Programs()))
-  expect show(empty, [firing], 1, tolerance).lines().size >= 4 + firing.steps.size
+  expect show(empty_catalog(), [firing], 1, tolerance).lines().size >= 4 + firing.steps.size
   expect list([firing], tolerance).lines().size == 2
 }

@@ -1,12 +1,11 @@
 // These tests run the real main on a simulated machine.
-import codec
 import sim
 import unicode
 import server/scenarios {
   CommandResult, check_all_or_nothing, check_concurrent, read_file_bytes, run_command,
   start_command, write_file,
 }
-import ./fields { put_checksum }
+import ./samples { file_of, from_hex, shelf_marker_bytes }
 
 // Çini keeps up to 600 °C, lags on its way to 900 °C, and then cools too slowly.
 const slow_firing = """
@@ -328,7 +327,7 @@ test "shelf warns of just the damage that clean is refused for" with scenarios {
     (concat(["FIR!"]), true, false),
     (concat(["junk"]), true, false),
     (from_hex("ff"), true, false),
-    (concat(["FIRE!", from_hex("ff53484c46ff")]), true, true),
+    (concat(["FIRE!", shelf_marker_bytes()]), true, true),
   )
   is_first = each(true, false)
   with_kiln(() => {
@@ -497,9 +496,7 @@ test "a file that can't be trusted is refused with the reason, and is left alone
     ("01200514015202580000ff01016100", "are damaged or cut short"),
   )
   with_kiln(() => {
-    var contents = concat(["KILN", codec.from_hex(hex) else panic("bad hex")])
-    put_checksum(edit contents)
-    write_file("k", contents)
+    write_file("k", file_of(hex))
     for command in ["list", "remove a", "record a 2027-01-05 slow.csv", "clean"] {
       expect_failure("k {command}", 2, "k: the file's programs {reason}")
     }
@@ -708,7 +705,7 @@ test "both reports warn of even one damaged byte" with scenarios {
 
 test "a firing that a torn record would swallow is refused, and not lost" with scenarios {
   // This lacks its third reading and its checksum. The start of Çini's record would supply both.
-  torn = codec.from_hex("07eb01040161000000000300000000001d45b649df0014") else panic("bad hex")
+  torn = from_hex("07eb01040161000000000300000000001d45b649df0014")
   with_kiln(() => {
     write_file("k", concat([read_file_bytes("k") else panic("k exists"), "FIRE", torn]))
     expect_failure(
@@ -722,8 +719,6 @@ test "a firing that a torn record would swallow is refused, and not lost" with s
     expect output_of("k record Çini 2027-01-05 slow.csv") == "Recorded firing 2.\n"
   })
 }
-
-fn from_hex(hex: Str) -> List<u8> { codec.from_hex(hex) else panic("bad hex") }
 
 test "the warning about a power cut is gone once the log has been cleaned" with scenarios {
   empty = from_hex("4b494c4e011205140000606a1422")

@@ -1,16 +1,11 @@
-import time { Date }
+import ./samples { firing_of, readings_of }
 import ./steps { Step }
-
-fn firing_of(steps: [Step], readings: List<Reading>) -> Firing {
-  Firing { date: Date.of(2027, 1, 5) else panic("that's a date"), name: "a", steps, readings }
-}
 
 // Returns the minutes at which each step was behind, and those at which it was ahead.
 fn judge(pairs: [(u32, i16)]) -> List<(List<u32>, List<u32>)> {
   // This reaches 120 °C at minute 60, holds until 90, is back at 20 °C at 150, and holds until 160.
   steps: List<Step> = [:ramp(120, 100), :hold(30), :ramp(20, 100), :hold(10)]
-  readings = pairs.map(((minute, celsius)) => Reading { minute, celsius })
-  match_firing(firing_of(steps, readings), 15).map(outcome => {
+  match_firing(firing_of(steps, readings_of(pairs)), 15).map(outcome => {
     (outcome.behind.map(reading => reading.minute), outcome.ahead.map(reading => reading.minute))
   })
 }

@@ -1,14 +1,7 @@
-import codec
 import ./memory { Programs, pack }
 import ./firing_log { FiringLog, Reading }
+import ./samples { file_of, firing_of, readings_of, shelf_of }
 import ./shelf_record { may_have_shelf }
-
-// Writes a file by hand, from its bytes in hex. This adds the magic and the checksum.
-fn file_of(hex: Str) -> List<u8> {
-  var contents = concat(["KILN", codec.from_hex(hex.replace(" ", "")) else panic("bad hex")])
-  put_checksum(edit contents)
-  contents
-}
 
 // "a" ramps to 600 °C at 100 °C/h and holds for 30 minutes. "ş" jumps to its hold.
 fn sample() -> List<u8> {
@@ -34,14 +27,6 @@ test "any memory and log read back" (programs: Programs, log: List<u8>) {
   file = MemoryFile { catalog: Catalog(packed), log }
   expect decode(encode(file)).catalog.memory.programs.keys() == programs.keys()
   expect decode(encode(file)) == file
-}
-
-// Writes a shelf by hand. This adds the markers and the checksum.
-fn shelf_of(hex: Str) -> List<u8> {
-  marker = codec.from_hex("ff53484c46ff") else panic("bad hex")
-  var record = concat([marker, codec.from_hex(hex.replace(" ", "")) else panic("bad hex")])
-  put_checksum(edit record)
-  record + marker
 }
 
 // "c" ramps to 600 °C at 100 °C/h and holds for 5 minutes. "ç" has no steps.
@@ -166,12 +151,7 @@ test "a firing is recorded after a power cut at any byte of the one before" (
 }
 
 fn short_firing(celsius: i16) -> Firing {
-  Firing {
-    date: Date.of(2027, 1, 6) else panic("that's a date"),
-    name: "Çini",
-    steps: [:hold(30)],
-    readings: [Reading { minute: 0, celsius }],
-  }
+  firing_of([:hold(30)], readings_of([(0, celsius)]), "Çini", "2027-01-06")
 }
 
 test "cleaning removes damage anywhere, and leaves an untidy memory and the shelf alone" (

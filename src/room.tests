@@ -1,17 +1,12 @@
-import ./firing_log { Reading }
 import ./memory { Limits, Unfit }
+import ./samples { firing_of, readings_of }
 
 fn catalog_of(max_steps: Int, take pairs: List<(Name, List<Step>)>) -> Catalog {
   Catalog(pack(Limits { max_steps, max_celsius: 1000 }, Map.of_pairs(pairs)))
 }
 
 fn log_of(pairs: [(Name, Str)]) -> List<Firing> {
-  pairs.map(((name, date)) => Firing {
-    date: Date.parse(date) else panic("that's a date"),
-    name,
-    steps: [],
-    readings: [Reading { minute: 0, celsius: 20 }],
-  })
+  pairs.map(((name, date)) => firing_of([], readings_of([(0, 20)]), name, date))
 }
 
 // Each of these has one of the three slots.
