@@ -45,6 +45,19 @@ fn expect_failure(arguments: Str, exit_code: u8, message: Str) {
   expect read_file_bytes("k") == before
 }
 
+fn saved_bytes() -> List<u8> { read_file_bytes("k") else panic("k exists") }
+
+fn saved_steps(name: Str) -> Text {
+  saved = decode(saved_bytes()).catalog
+  program = saved.get(name) else return "missing"
+  program.steps.map(step => "{step}").join(" ")
+}
+
+fn append_bytes(bytes: [u8]) { write_file("k", concat([saved_bytes(), bytes])) }
+
+// Leaves five bytes of a firing's record, as a power cut might.
+fn append_torn_record() { append_bytes("FIRE!") }
+
 test "a new memory is empty, and has the usual limits" with scenarios {
   with_kiln(() => {
     usage = "Slots in use: 0 of 32. Temperature limit: 1300 °C.\n"
@@ -86,12 +99,6 @@ test "each editing command leaves the tiles' steps alone" with scenarios {
     expect saved_steps("Bisküvi") == expected
     expect saved_steps("Çini") == "ramp:600@100 ramp:900@150 hold:10 ramp:100@80"
   })
-}
-
-fn saved_steps(name: Str) -> Text {
-  saved = decode(read_file_bytes("k") else panic("k exists")).catalog
-  program = saved.get(name) else return "missing"
-  program.steps.map(step => "{step}").join(" ")
 }
 
 test "an edit that can't be made changes nothing" with scenarios {
@@ -162,7 +169,7 @@ test "a name may be much like a step, and one without steps is told of those" wi
 test "a program that's already named like a step works with every other command" with scenarios {
   name: Name = each("ramp:950@60", "hold:10")
   with_kiln(() => {
-    write_file("k", edited(read_file_bytes("k") else panic("k exists"), name, :add([:hold(10)])))
+    write_file("k", edited(saved_bytes(), name, :add([:hold(10)])))
     for command in [
       "show NAME",
       "shelve NAME",
@@ -236,7 +243,7 @@ test "a shelved program is out of the list, and the file is as it was once it's 
     with scenarios {
   with_kiln(() => {
     _ = output_of("k record Çini 2027-01-05 slow.csv")
-    before = read_file_bytes("k")
+    before = saved_bytes()
     usage = "Slots in use: 3 of 8. Temperature limit: 1100 °C.\n"
     expect output_of("k shelve C\u{327}ini") == "Çini is on the shelf.\n{usage}"
     expect output_of("k list") == "Program  Steps  Shared\nBisküvi      3       0\n{usage}"
@@ -250,7 +257,7 @@ test "a shelved program is out of the list, and the file is as it was once it's 
 
       """
     expect output_of("k load Çini") == "Slots in use: 5 of 8. Temperature limit: 1100 °C.\n"
-    expect read_file_bytes("k") == before
+    expect saved_bytes() == before
   })
 }
 
@@ -283,9 +290,9 @@ const shelf_warning =
 
 test "a damaged shelf is warned of, is kept by every save, and stops nothing else" with scenarios {
   with_kiln(() => {
-    memory_size = (read_file_bytes("k") else panic("k exists")).size
+    memory_size = saved_bytes().size
     _ = output_of("k draft Sır hold:1")
-    var damaged = read_file_bytes("k") else panic("k exists")
+    var damaged = saved_bytes()
     damaged[each(memory_size, memory_size + 14, damaged.size - 1)] ^= 1
     write_file("k", damaged)
 
@@ -298,7 +305,7 @@ test "a damaged shelf is warned of, is kept by every save, and stops nothing els
       "draft Karo hold:2",
     ] {
       _ = output_of("k {command}")
-      expect (read_file_bytes("k") else panic("k exists")).contains(damaged[memory_size..])
+      expect saved_bytes().contains(damaged[memory_size..])
     }
 
     expect_failure("k clean", 1, shelf_refusal)
@@ -333,15 +340,15 @@ test "shelf warns of just the damage that clean is refused for" with scenarios {
   with_kiln(() => {
     stdout = output_of("k shelf")
     if not is_first { _ = output_of("k record Çini 2027-01-05 slow.csv") }
-    whole = read_file_bytes("k") else panic("k exists")
-    write_file("k", whole + damage)
+    whole = saved_bytes()
+    append_bytes(damage)
     if (if is_first { is_warned_of_first } else { is_warned_of_later }) {
       expect run_command("k shelf") == CommandResult { exit_code: 4, stdout, stderr: shelf_warning }
       expect_failure("k clean", 1, shelf_refusal)
     } else {
       expect output_of("k shelf") == stdout
       _ = output_of("k clean")
-      expect read_file_bytes("k") == whole
+      expect saved_bytes() == whole
     }
   })
 }
@@ -436,7 +443,7 @@ test "a refusal names what to shelve, by the readable firings, and that makes ro
 
     // Çini's firing lacks its last byte, so it doesn't count.
     _ = output_of("k record Çini 2027-01-06 slow.csv")
-    contents = read_file_bytes("k") else panic("k exists")
+    contents = saved_bytes()
     write_file("k", contents[..contents.size - 1])
     expect_failure("k load Işık", 1, "{refusal}\nTo make room, shelve: Çini")
 
@@ -453,7 +460,7 @@ test "a refusal names what to shelve, by the readable firings, and that makes ro
   })
 }
 
-test "the ticket's story runs from a refusal to loading" with scenarios {
+test "a program that's refused can be drafted, and loaded once another is shelved" with scenarios {
   (three, five) = (
     "Slots in use: 3 of 5. Temperature limit: 1300 °C.\n",
     "Slots in use: 5 of 5. Temperature limit: 1300 °C.\n",
@@ -505,10 +512,10 @@ test "a file that can't be trusted is refused with the reason, and is left alone
 
 test "a firing is appended with its steps, and edits keep it" with scenarios {
   with_kiln(() => {
-    before = read_file_bytes("k") else panic("k exists")
+    before = saved_bytes()
     expect output_of("k record Çini 2027-01-05 slow.csv") == "Recorded firing 1.\n"
-    log = decode(read_file_bytes("k") else panic("k exists")).log
-    expect read_file_bytes("k") == before + log
+    log = decode(saved_bytes()).log
+    expect saved_bytes() == before + log
 
     [firing] = decode_log(log).firings else panic("there's one firing")
     expect firing.steps == decode(before).catalog.memory.programs["Çini"]
@@ -517,7 +524,7 @@ test "a firing is appended with its steps, and edits keep it" with scenarios {
     expect "{firing.date} {firing.name}" == "2027-01-05 Çini"
 
     _ = output_of("k remove Çini")
-    expect decode(read_file_bytes("k") else panic("k exists")).log == log
+    expect decode(saved_bytes()).log == log
   })
 }
 
@@ -674,7 +681,7 @@ test "a kiln that goes cold in a hold has fallen behind, even after cooling" wit
 
 test "a damaged log is kept by edits, and its whole firings are still reported" with scenarios {
   with_kiln(() => {
-    write_file("k", concat([read_file_bytes("k") else panic("k exists"), "FIRE!"]))
+    append_torn_record()
     _ = output_of("k remove Bisküvi")
     expect output_of("k record Çini 2027-01-05 slow.csv") == "Recorded firing 1.\n"
     expect run_command("k firings") == CommandResult {
@@ -694,7 +701,7 @@ test "both reports warn of even one damaged byte" with scenarios {
   with_kiln(() => {
     _ = output_of("k record Çini 2027-01-05 slow.csv")
     stdout = output_of(arguments)
-    write_file("k", concat([read_file_bytes("k") else panic("k exists"), "F"]))
+    append_bytes("F")
     expect run_command(arguments) == CommandResult {
       exit_code: 4,
       stdout,
@@ -707,7 +714,7 @@ test "a firing that a torn record would swallow is refused, and not lost" with s
   // This lacks its third reading and its checksum. The start of Çini's record would supply both.
   torn = from_hex("07eb01040161000000000300000000001d45b649df0014")
   with_kiln(() => {
-    write_file("k", concat([read_file_bytes("k") else panic("k exists"), "FIRE", torn]))
+    append_bytes(concat(["FIRE", torn]))
     expect_failure(
       "k record Çini 2027-01-05 slow.csv",
       1,
@@ -720,8 +727,11 @@ test "a firing that a torn record would swallow is refused, and not lost" with s
   })
 }
 
+// A file with 18 slots, a limit of 1,300 °C and nothing in it.
+fn empty_file() -> List<u8> { from_hex("4b494c4e011205140000606a1422") }
+
 test "the warning about a power cut is gone once the log has been cleaned" with scenarios {
-  empty = from_hex("4b494c4e011205140000606a1422")
+  empty = empty_file()
   first = from_hex("464952450800010505c387696e6902520258006448000a0000000000")
     + from_hex("030000000000140000003c007400000166025b457e031e")
   torn = from_hex("4649524508000106044b61726f02520258006448000a000000000003000000")
@@ -744,7 +754,7 @@ test "the warning about a power cut is gone once the log has been cleaned" with 
     expect output_of("k clean") == "Removed 31 damaged bytes from the log.\n"
     expect output_of("k firings") == stdout
     expect output_of("k clean") == "There's nothing to remove.\n"
-    expect read_file_bytes("k") == empty + first + second
+    expect saved_bytes() == empty + first + second
 
     write_file("k", concat([empty, first, "F"]))
     expect output_of("k clean") == "Removed 1 damaged byte from the log.\n"
@@ -752,14 +762,14 @@ test "the warning about a power cut is gone once the log has been cleaned" with 
     expect output_of("k clean") == "Removed 37 damaged bytes from the log.\n"
     write_file("k", empty)
     expect output_of("k clean") == "There's nothing to remove.\n"
-    expect read_file_bytes("k") == empty
+    expect saved_bytes() == empty
     write_file("k", "minute,celsius\n0,20\n")
     expect_failure("k clean", 2, "k: this isn't a kiln memory file")
   })
 }
 
 test "a shelf that has lost both of its ends is warned of, and isn't cleaned away" with scenarios {
-  empty = from_hex("4b494c4e011205140000606a1422")
+  empty = empty_file()
   remains = from_hex("000000000000000453c4b17202520410003c48000e0000")
     + from_hex("044b61726f0252026c006448000a0000050c0b00000000000000")
   firing = from_hex("4649524508000109044b61726f0252026c006448000a000000000003")
@@ -776,12 +786,8 @@ test "a shelf that has lost both of its ends is warned of, and isn't cleaned awa
     write_file("k", concat([empty, "FIR", firing, List.filled(9, u8(0))]))
     expect output_of("k shelf").starts_with("The shelf is empty.\n")
     expect output_of("k clean") == "Removed 12 damaged bytes from the log.\n"
-    expect read_file_bytes("k") == empty + firing
+    expect saved_bytes() == empty + firing
   })
-}
-
-fn append_torn_record() {
-  write_file("k", concat([read_file_bytes("k") else panic("k exists"), "FIRE!"]))
 }
 
 test "cleaning changes no report, and later damage is warned of again" with scenarios {
@@ -864,7 +870,7 @@ test "cleaning takes its turn with other people's commands" with scenarios {
 test "an edit keeps what the controller appends meanwhile, except in its last instant"
     with scenarios {
   with_kiln(() => {
-    before = read_file_bytes("k") else panic("k exists")
+    before = saved_bytes()
     var operation = 0, lost_count = 0
     loop {
       operation += 1
@@ -873,12 +879,12 @@ test "an edit keeps what the controller appends meanwhile, except in its last in
         operation,
         1m,
         () => run_command("k remove Bisküvi"),
-        _ => write_file("k", concat([read_file_bytes("k") else panic("k exists"), "a firing"])),
+        _ => append_bytes("a firing"),
       )
 
       expect edit_run.exit_code == 0 and saved_steps("Bisküvi") == "missing"
       if appended is none { break }
-      log = decode(read_file_bytes("k") else panic("k exists")).log
+      log = decode(saved_bytes()).log
       if log.is_empty() { lost_count += 1 } else { expect log == "a firing".bytes }
     }
 

@@ -118,7 +118,7 @@ def check_random_edits():
 
 
 def in_the_way(name, wanted, last_fired, max_steps):
-    """The programs that a refusal names, in the ticket's words."""
+    """The programs that a refusal names: those that don't fit beside the more recently fired."""
     kept = {name: wanted[name]}
     if count_endings(kept) > max_steps or (b"R", 1001, 100) in wanted[name]:
         return []
