@@ -1,6 +1,6 @@
-// These tests run the real main on a simulated machine.
+// Runs the real main on a simulated machine. The tests here are of the command line and of files
+// that can't be used. Those in commands/ take a subject each, and share these helpers.
 import sim
-import unicode
 import server/scenarios {
   CommandResult, check_all_or_nothing, check_concurrent, read_file_bytes, run_command,
   start_command, write_file,
@@ -8,7 +8,7 @@ import server/scenarios {
 import ./samples { file_of, from_hex, shelf_marker_bytes }
 
 // Çini keeps up to 600 °C, lags on its way to 900 °C, and then cools too slowly.
-const slow_firing = """
+pub const slow_firing = """
   minute,celsius
   0,20
   180,318
@@ -22,7 +22,7 @@ const slow_firing = """
   """
 
 // Runs a test's commands on a machine whose file k has two programs with the same ending.
-fn with_kiln(scene: fn()) {
+pub fn with_kiln(scene: fn()) {
   scenarios.run(main, autostart: false, files: [("slow.csv", slow_firing)], () => {
     _ = output_of("k new --max-steps 8 --max-celsius 1100")
     _ = output_of("k add Bisküvi ramp:950@60 hold:10 ramp:100@80")
@@ -32,212 +32,31 @@ fn with_kiln(scene: fn()) {
 }
 
 // Returns what a command prints, and expects it to succeed.
-fn output_of(arguments: Str) -> Text {
+pub fn output_of(arguments: Str) -> Text {
   outcome = run_command(arguments)
   expect outcome.stderr == "" and outcome.exit_code == 0
   outcome.stdout
 }
 
 // Expects a command to fail with this message, and to leave k as it was.
-fn expect_failure(arguments: Str, exit_code: u8, message: Str) {
+pub fn expect_failure(arguments: Str, exit_code: u8, message: Str) {
   before = read_file_bytes("k")
   expect run_command(arguments) == CommandResult { exit_code, stderr: "kiln: {message}\n" }
   expect read_file_bytes("k") == before
 }
 
-fn saved_bytes() -> List<u8> { read_file_bytes("k") else panic("k exists") }
+pub fn saved_bytes() -> List<u8> { read_file_bytes("k") else panic("k exists") }
 
-fn saved_steps(name: Str) -> Text {
+pub fn saved_steps(name: Str) -> Text {
   saved = decode(saved_bytes()).catalog
   program = saved.get(name) else return "missing"
   program.steps.map(step => "{step}").join(" ")
 }
 
-fn append_bytes(bytes: [u8]) { write_file("k", concat([saved_bytes(), bytes])) }
+pub fn append_bytes(bytes: [u8]) { write_file("k", concat([saved_bytes(), bytes])) }
 
 // Leaves five bytes of a firing's record, as a power cut might.
-fn append_torn_record() { append_bytes("FIRE!") }
-
-test "a new memory is empty, and has the usual limits" with scenarios {
-  with_kiln(() => {
-    usage = "Slots in use: 0 of 32. Temperature limit: 1300 °C.\n"
-    expect output_of("fresh new") == usage
-    expect output_of("fresh list") == "There are no programs.\n{usage}"
-  })
-}
-
-test "list and show say what's shared" with scenarios {
-  with_kiln(() => {
-    expect output_of("k list") == """
-      Program  Steps  Shared
-      Bisküvi      3       2
-      Çini         4       2
-      Slots in use: 5 of 8. Temperature limit: 1100 °C.
-
-      """
-    expect output_of("k show Çini") == """
-      Step  Does                        Slot  Shared with
-         1  ramp to 600 °C at 100 °C/h     4
-         2  ramp to 900 °C at 150 °C/h     3
-         3  hold for 10 min                1  Bisküvi
-         4  ramp to 100 °C at 80 °C/h      0  Bisküvi
-
-      """
-  })
-}
-
-test "each editing command leaves the tiles' steps alone" with scenarios {
-  (arguments, expected) = each(
-    ("replace Bisküvi ramp:960@60 hold:5", "ramp:960@60 hold:5"),
-    ("insert Bisküvi 3 ramp:800@50", "ramp:950@60 hold:10 ramp:800@50 ramp:100@80"),
-    ("change Bisküvi 2 hold:45", "ramp:950@60 hold:45 ramp:100@80"),
-    ("delete Bisküvi 3", "ramp:950@60 hold:10"),
-    ("remove Bisküvi", "missing"),
-  )
-  with_kiln(() => {
-    _ = output_of("k {arguments}")
-    expect saved_steps("Bisküvi") == expected
-    expect saved_steps("Çini") == "ramp:600@100 ramp:900@150 hold:10 ramp:100@80"
-  })
-}
-
-test "an edit that can't be made changes nothing" with scenarios {
-  with_kiln(() => {
-    expect_failure("k remove Sır", 1, `there's no program named "Sır"`)
-    expect_failure("k delete Çini 5", 1, "there's no step 5 in a program of 4 steps")
-    _ = output_of("k add Sır hold:1 hold:2")
-    expect_failure(
-      "k insert Çini 5 hold:1",
-      1,
-      "refused: the programs need 10 step slots, and the controller has 8\nTo make room, shelve: Sır",
-    )
-  })
-}
-
-test "a name is found however its accents were typed, and ı isn't i" with scenarios {
-  with_kiln(() => {
-    expect output_of("k show C\u{327}ini") == output_of("k show Çini")
-    expect_failure("k add C\u{327}ini hold:1", 1, `there's already a program named "Çini"`)
-    expect_failure("k show Çını", 1, `there's no program named "Çını"`)
-    expect_failure(
-      "k add '' hold:1",
-      2,
-      "NAME: must be 1 to 255 bytes of printable text (see --help)",
-    )
-
-    _ = output_of("k add Is\u{327}ık hold:1")
-    _ = output_of("k record Işık 2027-01-05 slow.csv")
-    _ = output_of("k change Işık 1 hold:2")
-    expect saved_steps("Is\u{327}ık") == "hold:2"
-  })
-}
-
-test "a forgotten name doesn't swallow a step" with scenarios {
-  verb = each("add", "draft")
-  operands = each(
-    "ramp:950@60 hold:10",
-    "hold:10 ramp:950@60 hold:5",
-    "ramp:950@60",
-    "ramp:950@60 Karo",
-    "ramp:950 hold:10",
-    "hold: hold:10",
-  )
-  with_kiln(() => {
-    expect_failure(
-      "k {verb} {operands}",
-      2,
-      "NAME: looks like a step, but the name comes first (see --help)",
-    )
-  })
-}
-
-test "a name may be much like a step, and one without steps is told of those" with scenarios {
-  verb = each("add", "draft")
-  with_kiln(() => {
-    for name in ["ramp", "holding:1", "Hold:10", "a-ramp:950@60"] {
-      _ = output_of("k {verb} {name} hold:1")
-    }
-
-    expect_failure(
-      "k {verb} Karo",
-      2,
-      "too few arguments for NAME STEPS...: expected at least 2 (see --help)",
-    )
-  })
-}
-
-test "a program that's already named like a step works with every other command" with scenarios {
-  name: Name = each("ramp:950@60", "hold:10")
-  with_kiln(() => {
-    write_file("k", edited(saved_bytes(), name, :add([:hold(10)])))
-    for command in [
-      "show NAME",
-      "shelve NAME",
-      "load NAME",
-      "replace NAME hold:2",
-      "insert NAME 1 hold:1",
-      "change NAME 2 hold:3",
-      "delete NAME 1",
-      "record NAME 2027-01-05 slow.csv",
-    ] {
-      _ = output_of("k {command.replace("NAME", name)}")
-    }
-
-    expect saved_steps(name) == "hold:3"
-    for report in ["k list", "k firings", "k firing 1"] { expect output_of(report).contains(name) }
-    _ = output_of("k remove {name}")
-    expect saved_steps(name) == "missing"
-  })
-}
-
-table Spelling | typed: Str {
-  whole        | "Çömlek"
-  apart        | "C\u{327}o\u{308}mlek"
-  mixed        | "Ço\u{308}mlek"
-}
-
-table Use | arguments: Str {
-  list    | "list"
-  shelf   | "shelf"
-  show    | "show NAME"
-  add     | "add NAME hold:1"
-  draft   | "draft NAME hold:1"
-  shelve  | "shelve NAME"
-  load    | "load NAME"
-  replace | "replace NAME hold:2"
-  remove  | "remove NAME"
-  insert  | "insert NAME 1 hold:1"
-  change  | "change NAME 1 hold:1"
-  delete  | "delete NAME 1"
-  record  | "record NAME 2027-01-05 slow.csv"
-  firings | "firings"
-  firing  | "firing 1"
-}
-
-test "no command's outcome depends on how a name's accents are typed" (
-  spellings: [Spelling; 3],
-  drawn: [(Use, Spelling); 4],
-) with scenarios {
-  // After these, the log has one spelling and the memory may have another.
-  opening: List<(Use, Spelling)> = [
-    (:add, spellings[0]),
-    (:record, spellings[1]),
-    (:remove, spellings[1]),
-    (:add, spellings[2]),
-  ]
-  with_kiln(() => {
-    for file in ["steady", "varied"] { _ = output_of("{file} new") }
-    for (use, spelling) in opening + drawn {
-      steady = run_command("steady {use.arguments.replace("NAME", Spelling.whole.typed)}")
-      varied = run_command("varied {use.arguments.replace("NAME", spelling.typed)}")
-      expect CommandResult {
-        exit_code: varied.exit_code,
-        stdout: unicode.nfc(varied.stdout),
-        stderr: unicode.nfc(varied.stderr),
-      } == steady
-    }
-  })
-}
+pub fn append_torn_record() { append_bytes("FIRE!") }
 
 test "a shelved program is out of the list, and the file is as it was once it's loaded again"
     with scenarios {
@@ -411,23 +230,6 @@ test "a shelved program can be recorded, and only an edit makes it changed" with
 
     _ = output_of("k delete Çini 1")
     expect output_of("k firing 1").contains("has since been changed or removed")
-  })
-}
-
-test "a set that exceeds a limit is refused" with scenarios {
-  with_kiln(() => {
-    expect_failure(
-      "k add Sır ramp:1101@100",
-      1,
-      `refused: "Sır" goes to 1101 °C, and the controller's limit is 1100 °C`,
-    )
-    expect_failure(
-      "k add Sır hold:1 hold:2 hold:3 hold:4",
-      1,
-      "refused: the programs need 9 step slots, and the controller has 8\nTo make room, shelve: Çini",
-    )
-    expect output_of("k add Sır ramp:1100@100 hold:2 hold:3")
-      == "Slots in use: 8 of 8. Temperature limit: 1100 °C.\n"
   })
 }
 
