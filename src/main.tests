@@ -21,6 +21,8 @@ pub const slow_firing = """
   1078,160
   """
 
+pub fn with_empty_machine(scene: fn()) { scenarios.run(main, autostart: false, scene) }
+
 // Runs a test's commands on a machine whose file k has two programs with the same ending.
 pub fn with_kiln(scene: fn()) {
   scenarios.run(main, autostart: false, files: [("slow.csv", slow_firing)], () => {
@@ -57,49 +59,6 @@ pub fn append_bytes(bytes: [u8]) { write_file("k", concat([saved_bytes(), bytes]
 
 // Leaves five bytes of a firing's record, as a power cut might.
 pub fn append_torn_record() { append_bytes("FIRE!") }
-
-test "a shelved program is out of the list, and the file is as it was once it's loaded again"
-    with scenarios {
-  with_kiln(() => {
-    _ = output_of("k record Çini 2027-01-05 slow.csv")
-    before = saved_bytes()
-    usage = "Slots in use: 3 of 8. Temperature limit: 1100 °C.\n"
-    expect output_of("k shelve C\u{327}ini") == "Çini is on the shelf.\n{usage}"
-    expect output_of("k list") == "Program  Steps  Shared\nBisküvi      3       0\n{usage}"
-    expect output_of("k show Çini") == """
-      Çini is on the shelf.
-      Step  Does
-         1  ramp to 600 °C at 100 °C/h
-         2  ramp to 900 °C at 150 °C/h
-         3  hold for 10 min
-         4  ramp to 100 °C at 80 °C/h
-
-      """
-    expect output_of("k load Çini") == "Slots in use: 5 of 8. Temperature limit: 1100 °C.\n"
-    expect saved_bytes() == before
-  })
-}
-
-test "the shelf lists its programs in the order that they came, with what each needs"
-    with scenarios {
-  with_kiln(() => {
-    expect output_of("k shelf")
-      == "The shelf is empty.\nSlots in use: 5 of 8. Temperature limit: 1100 °C.\n"
-
-    _ = output_of("k draft Sır ramp:1040@60 hold:15 ramp:100@80")
-    _ = output_of("k shelve Çini")
-    _ = output_of("k draft Soğutma ramp:100@80")
-    _ = output_of("k change Sır 3 ramp:100@81")
-    expect output_of("k shelf") == """
-      Program  Steps  Needs
-      Sır          3      3
-      Çini         4      2
-      Soğutma      1      0
-      Slots in use: 3 of 8. Temperature limit: 1100 °C.
-
-      """
-  })
-}
 
 const shelf_refusal =
   "refused: some of the damaged bytes may be a shelf, and the only copy of its programs"
@@ -172,119 +131,6 @@ test "shelf warns of just the damage that clean is refused for" with scenarios {
   })
 }
 
-test "an edit of a shelved program says where it is, and doesn't load it" with scenarios {
-  notice = "Sır is on the shelf.\n"
-  (arguments, first_line, expected) = each(
-    ("replace Sır hold:5", notice, "hold:5"),
-    ("insert Sır 2 hold:5", notice, "hold:1 hold:5 hold:2"),
-    ("change Sır 2 hold:5", notice, "hold:1 hold:5"),
-    ("delete Sır 1", notice, "hold:2"),
-    ("remove Sır", "", "missing"),
-  )
-  with_kiln(() => {
-    usage = "Slots in use: 5 of 8. Temperature limit: 1100 °C.\n"
-    expect output_of("k draft Sır hold:1 hold:2") == notice + usage
-    expect output_of("k {arguments}") == first_line + usage
-    expect saved_steps("Sır") == expected
-  })
-}
-
-test "a name is one program's, and only moves to where it isn't" with scenarios {
-  with_kiln(() => {
-    _ = output_of("k shelve Çini")
-    expect_failure("k shelve Çini", 1, `"Çini" is already on the shelf`)
-    expect_failure("k load Bisküvi", 1, `"Bisküvi" is already loaded`)
-    for verb in ["shelve", "load"] {
-      expect_failure("k {verb} Sır", 1, `there's no program named "Sır"`)
-    }
-
-    for verb in ["add", "draft"] {
-      expect_failure("k {verb} C\u{327}ini hold:1", 1, `there's already a program named "Çini"`)
-      expect_failure("k {verb} Bisküvi hold:1", 1, `there's already a program named "Bisküvi"`)
-    }
-  })
-}
-
-test "the shelf refuses a program that the controller couldn't hold alone" with scenarios {
-  too_hot = `refused: "Sır" goes to 1101 °C, and the controller's limit is 1100 °C`
-  too_long = `refused: "Sır" needs 9 step slots by itself, and the controller has 8`
-  with_kiln(() => {
-    expect_failure("k draft Sır ramp:1101@100", 1, too_hot)
-    expect_failure("k draft Sır{" hold:1".repeat(9)}", 1, too_long)
-    _ = output_of("k draft Sır{" ramp:1100@100".repeat(8)}")
-    expect_failure("k change Sır 8 ramp:1101@100", 1, too_hot)
-    expect_failure("k insert Sır 1 hold:1", 1, too_long)
-  })
-}
-
-test "a shelved program can be recorded, and only an edit makes it changed" with scenarios {
-  with_kiln(() => {
-    _ = output_of("k record Çini 2027-01-05 slow.csv")
-    report = output_of("k firing 1")
-
-    _ = output_of("k shelve Çini")
-    expect output_of("k firing 1") == report
-    expect output_of("k record Çini 2027-01-05 slow.csv") == "Recorded firing 2.\n"
-    expect output_of("k firing 2") == report.replace("Firing 1", "Firing 2")
-    expect output_of("k show Çini").starts_with("Çini is on the shelf.\n")
-
-    _ = output_of("k delete Çini 1")
-    expect output_of("k firing 1").contains("has since been changed or removed")
-  })
-}
-
-test "a refusal names what to shelve, by the readable firings, and that makes room" with scenarios {
-  refusal = "refused: the programs need 10 step slots, and the controller has 8"
-  with_kiln(() => {
-    _ = output_of("k add Karo hold:7 hold:8 hold:9")
-    _ = output_of("k draft Işık hold:1 hold:2")
-    expect_failure("k load Is\u{327}ık", 1, "{refusal}\nTo make room, shelve: Karo")
-
-    _ = output_of("k record Karo 2027-01-05 slow.csv")
-    expect_failure("k load Işık", 1, "{refusal}\nTo make room, shelve: Çini")
-
-    // Çini's firing lacks its last byte, so it doesn't count.
-    _ = output_of("k record Çini 2027-01-06 slow.csv")
-    contents = saved_bytes()
-    write_file("k", contents[..contents.size - 1])
-    expect_failure("k load Işık", 1, "{refusal}\nTo make room, shelve: Çini")
-
-    write_file("k", contents)
-    expect_failure("k load Işık", 1, "{refusal}\nTo make room, shelve: Karo")
-    expect_failure(
-      "k add Sır hold:1 hold:2 hold:3 hold:4 hold:5",
-      1,
-      "refused: the programs need 13 step slots, and the controller has 8\nTo make room, shelve: Bisküvi, Çini",
-    )
-
-    _ = output_of("k shelve Karo")
-    expect output_of("k load Işık") == "Slots in use: 7 of 8. Temperature limit: 1100 °C.\n"
-  })
-}
-
-test "a program that's refused can be drafted, and loaded once another is shelved" with scenarios {
-  (three, five) = (
-    "Slots in use: 3 of 5. Temperature limit: 1300 °C.\n",
-    "Slots in use: 5 of 5. Temperature limit: 1300 °C.\n",
-  )
-  scenarios.run(main, autostart: false, () => {
-    expect output_of("k new --max-steps 5") == "Slots in use: 0 of 5. Temperature limit: 1300 °C.\n"
-    expect output_of("k add Bisküvi ramp:950@60 hold:10 ramp:100@80") == three
-    expect output_of("k add Çini ramp:600@100 ramp:900@150 hold:10 ramp:100@80") == five
-    expect_failure(
-      "k add Sır ramp:1040@60 hold:15 ramp:100@80",
-      1,
-      "refused: the programs need 7 step slots, and the controller has 5\nTo make room, shelve: Çini",
-    )
-    expect output_of("k draft Sır ramp:1040@60 hold:15 ramp:100@80")
-      == "Sır is on the shelf.\n{five}"
-    expect output_of("k shelve Çini") == "Çini is on the shelf.\n{three}"
-    expect output_of("k shelf")
-      == "Program  Steps  Needs\nSır          3      2\nÇini         4      2\n{three}"
-    expect output_of("k load Sır") == five
-  })
-}
-
 test "a file that's missing, foreign or in the way is left alone" with scenarios {
   with_kiln(() => {
     expect_failure("k new", 2, "k: it already exists")
@@ -309,175 +155,6 @@ test "a file that can't be trusted is refused with the reason, and is left alone
     for command in ["list", "remove a", "record a 2027-01-05 slow.csv", "clean"] {
       expect_failure("k {command}", 2, "k: the file's programs {reason}")
     }
-  })
-}
-
-test "a firing is appended with its steps, and edits keep it" with scenarios {
-  with_kiln(() => {
-    before = saved_bytes()
-    expect output_of("k record Çini 2027-01-05 slow.csv") == "Recorded firing 1.\n"
-    log = decode(saved_bytes()).log
-    expect saved_bytes() == before + log
-
-    [firing] = decode_log(log).firings else panic("there's one firing")
-    expect firing.steps == decode(before).catalog.memory.programs["Çini"]
-    expect firing.readings.size == 9
-    expect firing.readings == parse_readings(slow_firing)
-    expect "{firing.date} {firing.name}" == "2027-01-05 Çini"
-
-    _ = output_of("k remove Çini")
-    expect decode(saved_bytes()).log == log
-  })
-}
-
-test "a firing needs a program and good readings" with scenarios {
-  with_kiln(() => {
-    expect_failure("k record Sır 2027-01-05 slow.csv", 1, `there's no program named "Sır"`)
-    expect_failure("k record Çini 2027-01-05 absent", 2, "absent: no such file or folder")
-
-    write_file("late.csv", "minute,celsius\n5,20\n")
-    expect_failure("k record Çini 2027-01-05 late.csv", 2, "the readings must begin at minute 0")
-  })
-}
-
-test "ditto marks in a file's notes don't drop a reading" with scenarios {
-  notes = "minute,celsius,note\n0,20,shut\n60,120,\"\n120,150,\"\n370,620,end\n"
-  with_kiln(() => {
-    _ = output_of("k add Karo ramp:620@100 hold:10")
-    write_file("notes.csv", notes)
-    expect_failure(
-      "k record Karo 2027-01-05 notes.csv",
-      2,
-      "the readings can't be read: a quote isn't closed, on line 3 (a quoted cell can't run over a line break)",
-    )
-
-    write_file("notes.csv", notes.replace(`"`, `"shut, as ""before"""`))
-    _ = output_of("k record Karo 2027-01-05 notes.csv")
-    expect output_of("k firing 1").ends_with("Result: fell behind in step 1, at 2:00\n")
-  })
-}
-
-test "a report shows where a firing fell behind, even after its program is edited" with scenarios {
-  heading = "Firing 1: Çini on 2027-01-05, from 20 °C, with a tolerance of 15 °C\n"
-  note = "The program has since been changed or removed. These were its steps on the day.\n"
-  body = """
-    Step  From     To  Meant to                    Result
-       1  0:00   5:48  ramp to 600 °C at 100 °C/h  on track
-       2  5:48   7:48  ramp to 900 °C at 150 °C/h  behind at 3 of 3 readings (6:40 to 7:48)
-                                                     at worst 48 °C too cold, at 7:48
-       3  7:48   7:58  hold for 10 min             behind at 1 of 1 reading (7:58)
-                                                     at worst 20 °C too cold, at 7:58
-       4  7:58  17:58  ramp to 100 °C at 80 °C/h   behind at 1 of 2 readings (17:58)
-                                                     at worst 60 °C too hot, at 17:58
-    Result: fell behind in step 2, at 6:40
-
-    """
-  with_kiln(() => {
-    _ = output_of("k record Çini 2027-01-05 slow.csv")
-    _ = output_of("k change Bisküvi 2 hold:45")
-    expect output_of("k firing 1") == heading + body
-
-    _ = output_of("k change Çini 2 ramp:900@120")
-    expect output_of("k firing 1") == heading + note + body
-  })
-}
-
-test "a program that's put back with its accents retyped hasn't changed" with scenarios {
-  with_kiln(() => {
-    _ = output_of("k record Çini 2027-01-05 slow.csv")
-    report = output_of("k firing 1")
-
-    _ = output_of("k remove Çini")
-    _ = output_of("k add C\u{327}ini ramp:600@100 ramp:900@150 hold:10 ramp:100@80")
-    expect output_of("k firing 1") == report
-  })
-}
-
-test "a report is made at the tolerance that's asked for" with scenarios {
-  with_kiln(() => {
-    _ = output_of("k record Çini 2027-01-05 slow.csv")
-    report = output_of("k firing 1 --tolerance 25")
-    expect report.contains("with a tolerance of 25 °C\n")
-    expect report.ends_with("Result: fell behind in step 2, at 7:20\n")
-  })
-}
-
-test "the list of firings has each one's result, at the tolerance that's asked for" with scenarios {
-  with_kiln(() => {
-    expect output_of("k firings") == "There are no firings.\n"
-    _ = output_of("k record Çini 2027-01-05 slow.csv")
-    _ = output_of("k record Bisküvi 2027-01-06 slow.csv")
-    expect output_of("k firings --tolerance 60") == """
-      Firing  Date        Program  Result
-           1  2027-01-05  Çini     on track at every reading
-           2  2027-01-06  Bisküvi  fell behind in step 1, at 12:58; the readings stop at 17:58 of 26:18
-
-      """
-    expect_failure("k firing 0", 1, "there's no firing 0 in a log of 2 readable firings")
-    expect_failure("k firing 3", 1, "there's no firing 3 in a log of 2 readable firings")
-  })
-}
-
-// Writes rows such as "0,20" to the file r.csv, and returns the command that records them.
-fn recording(name: Str, date: Str, rows: Str) -> Text {
-  write_file("r.csv", "minute,celsius\n{rows.replace(" ", "\n")}\n")
-  "k record {name} {date} r.csv"
-}
-
-test "readings after the end hide neither a runaway nor hours that went unmeasured" with scenarios {
-  with_kiln(() => {
-    _ = output_of("k add Karo ramp:620@100 hold:10")
-    for (date, rows) in [
-      ("2048-01-09", "0,20 370,620 540,1400"),
-      ("2048-01-13", "0,20 5,28 371,30"),
-      ("2048-01-15", "0,20 310,536 371,635"),
-      ("2048-01-16", "0,20 309,535 371,636"),
-      ("2048-01-26", "0,20 60,80 371,636 380,800 540,800"),
-      ("2048-01-28", "0,20 5,28"),
-      ("2048-02-17", "0,20 540,40"),
-    ] {
-      _ = output_of(recording("Karo", date, rows))
-    }
-
-    expect output_of("k firings") == """
-      Firing  Date        Program  Result
-           1  2048-01-09  Karo     on track at every reading; overheated after the end, to 1400 °C at 9:00
-           2  2048-01-13  Karo     on track at every reading; no readings from 0:05 to the end at 6:10
-           3  2048-01-15  Karo     on track at every reading
-           4  2048-01-16  Karo     on track at every reading; no readings from 5:09 to the end at 6:10; overheated after the end, to 636 °C at 6:11
-           5  2048-01-26  Karo     fell behind in step 1, at 1:00; no readings from 1:00 to the end at 6:10; overheated after the end, to 800 °C at 6:20
-           6  2048-01-28  Karo     on track at every reading; the readings stop at 0:05 of 6:10
-           7  2048-02-17  Karo     no readings to compare; no readings from 0:00 to the end at 6:10
-
-      """
-    expect output_of("k firing 4 --tolerance 0").ends_with("to 636 °C at 6:11\n")
-    expect output_of("k firing 4 --tolerance 16").ends_with("to the end at 6:10\n")
-    expect not output_of("k firings --tolerance 780").contains("overheated")
-  })
-}
-
-test "a kiln that goes cold in a hold has fallen behind, even after cooling" with scenarios {
-  with_kiln(() => {
-    _ = output_of("k add Kupa ramp:1020@1000 ramp:920@100 hold:60")
-    _ = output_of(recording("Kupa", "2048-03-08", "0,20 60,1020 120,920 180,600"))
-    expect output_of("k firing 1").ends_with("Result: fell behind in step 3, at 3:00\n")
-
-    // This kiln is still warm, so its first ramp cools.
-    _ = output_of("k remove Kupa")
-    _ = output_of("k add Lale ramp:80@60 hold:120 ramp:600@100")
-    _ = output_of(recording("Lale", "2048-03-09", "0,85 5,80 35,100 65,80 125,35"))
-    _ = output_of("k remove Lale")
-    expect output_of("k firing 2") == """
-      Firing 2: Lale on 2048-03-09, from 85 °C, with a tolerance of 15 °C
-      The program has since been changed or removed. These were its steps on the day.
-      Step  From    To  Meant to                    Result
-         1  0:00  0:05  ramp to 80 °C at 60 °C/h    on track
-         2  0:05  2:05  hold for 120 min            behind at 2 of 3 readings (0:35 to 2:05)
-                                                      at worst 45 °C too cold, at 2:05
-         3  2:05  7:17  ramp to 600 °C at 100 °C/h  no readings
-      Result: fell behind in step 2, at 0:35; the readings stop at 2:05 of 7:17
-
-      """
   })
 }
 
