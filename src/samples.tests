@@ -39,3 +39,6 @@ pub fn shelf_of(hex: Str) -> List<u8> {
 pub fn record_of(hex: Str) -> List<u8> { with_checksum("FIRE", hex) }
 
 pub fn shelf_marker_bytes() -> List<u8> { from_hex("ff53484c46ff") }
+
+// A file with 18 slots, a limit of 1,300 °C and nothing in it.
+pub fn empty_file() -> List<u8> { from_hex("4b494c4e011205140000606a1422") }

@@ -4,16 +4,13 @@ import ../main {
   append_bytes, append_torn_record, expect_failure, output_of, saved_bytes, with_empty_machine,
   with_kiln,
 }
-import ../samples { from_hex, shelf_marker_bytes }
+import ../samples { empty_file, from_hex, shelf_marker_bytes }
 
 const shelf_refusal =
   "refused: some of the damaged bytes may be a shelf, and the only copy of its programs"
 
 const shelf_warning =
   "kiln: skipped damaged bytes that may be a shelf, so programs may be missing\n"
-
-// A file with 18 slots, a limit of 1,300 °C and nothing in it.
-fn empty_file() -> List<u8> { from_hex("4b494c4e011205140000606a1422") }
 
 test "a damaged log is kept by edits, and its whole firings are still reported" with scenarios {
   with_kiln(() => {

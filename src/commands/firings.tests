@@ -1,9 +1,12 @@
 // Recording firings, and the reports on them.
 import server/scenarios { write_file }
 import ../firing_log { decode_log }
-import ../main { expect_failure, output_of, saved_bytes, slow_firing, with_kiln }
+import ../main {
+  expect_failure, output_of, saved_bytes, slow_firing, with_empty_machine, with_kiln,
+}
 import ../memory_file { decode }
 import ../readings_csv { parse_readings }
+import ../samples { empty_file }
 
 // Writes rows such as "0,20" to the file r.csv, and returns the command that records them.
 fn recording(name: Str, date: Str, rows: Str) -> Text {
@@ -169,6 +172,51 @@ test "a kiln that goes cold in a hold has fallen behind, even after cooling" wit
                                                       at worst 45 °C too cold, at 2:05
          3  2:05  7:17  ramp to 600 °C at 100 °C/h  no readings
       Result: fell behind in step 2, at 0:35; the readings stop at 2:05 of 7:17
+
+      """
+  })
+}
+
+test "a spreadsheet's readings are recorded between edits, and judged by the steps of the day"
+    with scenarios {
+  readings = "celsius,note,minute\r\n20,\"shut, \"\"tight\"\"\",0\r\n146,,60\r\n295,,180\r\n"
+    + "600,,348\r\n704,,400\r\n790,,440\r\n860,,468\r\n526,,778\r\n\r\n,,\r\n"
+  limits = "of 18. Temperature limit: 1300 °C.\n"
+  with_empty_machine(() => {
+    write_file("k", empty_file())
+    write_file("readings.csv", readings)
+    expect output_of("k add Bisküvi ramp:950@60 hold:10 ramp:100@80") == "Slots in use: 3 {limits}"
+    expect output_of("k add Çini ramp:600@100 ramp:900@150 hold:10 ramp:100@80")
+      == "Slots in use: 5 {limits}"
+    expect output_of("k insert Bisküvi 3 ramp:800@50") == "Slots in use: 7 {limits}"
+    expect_failure(
+      "k change Çini 2 ramp:1301@150",
+      1,
+      `refused: "Çini" goes to 1301 °C, and the controller's limit is 1300 °C`,
+    )
+    expect output_of("k show Çini") == """
+      Step  Does                        Slot  Shared with
+         1  ramp to 600 °C at 100 °C/h     6
+         2  ramp to 900 °C at 150 °C/h     5
+         3  hold for 10 min                4
+         4  ramp to 100 °C at 80 °C/h      0  Bisküvi
+
+      """
+
+    expect output_of("k record Çini 2027-01-05 readings.csv") == "Recorded firing 1.\n"
+    expect output_of("k delete Çini 3") == "Slots in use: 6 {limits}"
+    expect output_of("k firing 1 --tolerance 25") == """
+      Firing 1: Çini on 2027-01-05, from 20 °C, with a tolerance of 25 °C
+      The program has since been changed or removed. These were its steps on the day.
+      Step  From     To  Meant to                    Result
+         1  0:00   5:48  ramp to 600 °C at 100 °C/h  ahead at 1 of 3 readings (1:00)
+                                                       at worst 26 °C too hot, at 1:00
+         2  5:48   7:48  ramp to 900 °C at 150 °C/h  behind at 3 of 3 readings (6:40 to 7:48)
+                                                       at worst 40 °C too cold, at 7:20
+         3  7:48   7:58  hold for 10 min             no readings
+         4  7:58  17:58  ramp to 100 °C at 80 °C/h   behind at 1 of 1 reading (12:58)
+                                                       at worst 26 °C too hot, at 12:58
+      Result: fell behind in step 2, at 6:40; the readings stop at 12:58 of 17:58
 
       """
   })
