@@ -1,19 +1,14 @@
 import ./memory { Programs, pack }
 import ./firing_log { FiringLog, Reading }
-import ./samples { file_of, firing_of, readings_of, shelf_of }
+import ./samples { file_of, firing_of, readings_of, sample_memory, sample_shelf, shelf_of }
 import ./shelf_record { may_have_shelf }
-
-// "a" ramps to 600 °C at 100 °C/h and holds for 30 minutes. "ş" jumps to its hold.
-fn sample() -> List<u8> {
-  file_of("01 20 0514  02 48001e0000ff 520258006400  02 016101 02c59f00")
-}
 
 test "the bytes are as FORMAT.md says" {
   var programs = Programs()
   programs["a"] = [:ramp(600, 100), :hold(30)]
   programs["ş"] = [:hold(30)]
   packed = pack(Limits { max_steps: 32, max_celsius: 1300 }, programs)
-  expect encode(MemoryFile { catalog: Catalog(packed), log: [1, 2] }) == sample() + [1, 2]
+  expect encode(MemoryFile { catalog: Catalog(packed), log: [1, 2] }) == sample_memory() + [1, 2]
 }
 
 test "any memory and log read back" (programs: Programs, log: List<u8>) {
@@ -29,85 +24,10 @@ test "any memory and log read back" (programs: Programs, log: List<u8>) {
   expect decode(encode(file)) == file
 }
 
-// "c" ramps to 600 °C at 100 °C/h and holds for 5 minutes. "ç" has no steps.
-fn sample_shelf() -> List<u8> { shelf_of("02  0163 02 5202580064 4800050000  02c3a7 00") }
-
-test "the shelf's bytes are as FORMAT.md says" {
-  var shelf = Programs()
-  shelf["c"] = [:ramp(600, 100), :hold(5)]
-  shelf["ç"] = []
-  file = MemoryFile { catalog: Catalog(decode(sample()).catalog.memory, shelf), log: [1, 2] }
-  expect encode(file) == sample() + sample_shelf() + [1, 2]
-}
-
-test "any shelf reads back, in order" (shelf: Programs, log: List<u8>) {
-  empty = pack(Limits { max_steps: 255, max_celsius: 65535 }, Programs())
-  catalog = Catalog(empty, shelf) catch :too_long(_, _, _) | :shelf_full { return }
-  file = MemoryFile { catalog, log }
-  expect decode(encode(file)).catalog.shelf.keys() == shelf.keys()
-  expect decode(encode(file)) == file
-}
-
-// Expects bytes that follow the memory to give no program, and an edit to keep them.
-fn expect_kept_as_damage(damage: [u8]) {
-  contents = concat([sample(), damage])
-  expect decode(contents) == MemoryFile { catalog: decode(sample()).catalog, log: damage }
-  expect edited(contents, "a", :remove) == concat([edited(sample(), "a", :remove), damage])
-}
-
-test "a shelf with any changed byte gives no steps, and is noticed and kept" {
-  for at in 0..sample_shelf().size {
-    for flipped in 1..=255 {
-      var damaged = sample_shelf()
-      damaged[at] ^= u8(flipped)
-      expect_kept_as_damage(damaged)
-      expect may_have_shelf(damaged)
-    }
-  }
-}
-
-test "a shelf that's cut short gives no steps, and hides no firing after it" (firing: Firing) {
-  for size in 0..sample_shelf().size {
-    log = concat([sample_shelf()[..size], encode_firing(firing)])
-    expect_kept_as_damage(log)
-    expect decode_log(log).firings == [firing]
-  }
-}
-
-test "a firing whose readings spell the shelf's marker isn't a damaged shelf" (firing: Firing) {
-  readings: List<Reading> = [
-    Reading { minute: 0, celsius: -173 },
-    Reading { minute: 0x484C_46FF, celsius: 0 },
-  ]
-  log = encode_firing(Firing { ..firing, readings })
-  expect log.contains(sample_shelf()[..6]) and not may_have_shelf(log)
-}
-
-test "a malformed shelf is damage, even with a good checksum" {
-  hex = each(
-    "00",                      // no programs
-    "02  0163 00  0163 00",    // a repeated name
-    "02  0163 00",             // fewer programs than it says
-    "01  0163 01 5202580000",  // a rate of 0
-  )
-  expect_kept_as_damage(shelf_of(hex))
-}
-
-test "a whole shelf that breaks the rules is refused" {
-  expect decode(sample() + shelf_of("01  0161 00")) fails :unfit(:loaded_and_shelved("a"))
-  expect decode(sample() + shelf_of("01  0163 01 5205150064")) fails :unfit(
-    :too_hot("c", 1301, 1300)
-  )
-  expect decode(sample() + shelf_of("01  0163 21 {"4800010000".repeat(33)}")) fails :unfit(
-    :too_long("c", 33, 32)
-  )
-  expect decode(sample() + sample_shelf() + shelf_of("01  0164 00")) fails :damaged
-}
-
 test "an edit repacks forward jumps, repeated endings and unused slots, and keeps the log" {
   slots = "04 520258006402 480063000001 48001e0000ff 48001e0000ff"
   untidy = file_of("01 20 0514  {slots}  03 016100 02c59f03 016203")
-  expect edited(concat([untidy, "any log"]), "b", :remove) == concat([sample(), "any log"])
+  expect edited(concat([untidy, "any log"]), "b", :remove) == concat([sample_memory(), "any log"])
 }
 
 test "an edit on the shelf leaves even an untidy memory's bytes alone" {
@@ -135,7 +55,7 @@ test "a firing is recorded after a power cut at any byte of the one before" (
   added = Firing { date, name: "ş", steps: [:hold(30)], readings }
   record = encode_firing(torn)
   for size in 0..record.size {
-    contents = concat([sample(), encode_firing(earlier), record[..size]])
+    contents = concat([sample_memory(), encode_firing(earlier), record[..size]])
     recorded = with_firing(contents, date, "ş", readings)
 
     // The new record's marker may happen to be all that the torn one lacked.
@@ -193,23 +113,23 @@ test "cleaning keeps the readable firings, wherever records were cut" (
   found = decode_log(log)
   first_size = found.gaps.first_where(gap => gap.start == 0)?.end else 0
   if log.starts_with("FIRE") or "FIR".starts_with(log[..first_size]) {
-    expect decode_log(decode(cleaned(sample() + log)).log) == FiringLog { ..found, gaps: [] }
+    expect decode_log(decode(cleaned(sample_memory() + log)).log) == FiringLog { ..found, gaps: [] }
   } else {
-    expect cleaned(sample() + log) fails DamagedShelf {}
+    expect cleaned(sample_memory() + log) fails DamagedShelf {}
   }
 }
 
 test "a first firing is cleaned away, wherever it was cut or changed, unless its marker changed" {
   record = encode_firing(short_firing(20))
   for at in 0..record.size {
-    expect cleaned(concat([sample(), record[..at]])) == sample()
+    expect cleaned(concat([sample_memory(), record[..at]])) == sample_memory()
     for flipped in 1..=255 {
       var damaged = copy record
       damaged[at] ^= u8(flipped)
       if at < "FIRE".size {
-        expect cleaned(sample() + damaged) fails DamagedShelf {}
+        expect cleaned(sample_memory() + damaged) fails DamagedShelf {}
       } else {
-        expect cleaned(sample() + damaged) == sample()
+        expect cleaned(sample_memory() + damaged) == sample_memory()
       }
     }
   }
@@ -219,7 +139,7 @@ test "cleaning keeps the byte of a marker that completes the record before it" {
   var celsius: i16 = 0
   while not encode_firing(short_firing(celsius)).ends_with("F") { celsius += 1 }
   (first, second) =
-    (sample() + encode_firing(short_firing(celsius)), encode_firing(short_firing(-1)))
+    (sample_memory() + encode_firing(short_firing(celsius)), encode_firing(short_firing(-1)))
   joined = concat([first, second[1..]])
   expect cleaned(joined) == joined
   expect cleaned(concat([joined, "FIRE!"])) == joined
@@ -236,7 +156,12 @@ test "cleaning is refused if a shelf has a changed byte, is cut short or has los
     if at >= 1 { remains.push(copy shelf[..at]) }
   }
 
-  programs = if each(false, true) { sample() + shelf_of("01  0164 00") } else { sample() }
+  programs = if each(false, true) {
+    sample_memory() + shelf_of("01  0164 00")
+  } else {
+    sample_memory()
+  }
+
   for damage in remains {
     expect cleaned(programs + damage) fails DamagedShelf {}
     expect cleaned(concat([programs, damage, firing, "FIRE!"])) fails DamagedShelf {}
@@ -265,7 +190,7 @@ test "whatever is left of a shelf is warned of, and is never cleaned away" (
 
   log = remains + firings.flat_map(firing => encode_firing(firing))
   expect may_have_shelf(log)
-  expect cleaned(sample() + log) fails DamagedShelf {}
+  expect cleaned(sample_memory() + log) fails DamagedShelf {}
 }
 
 test "a whole firing that spells the shelf's marker doesn't stop the cleaning" {
@@ -273,7 +198,7 @@ test "a whole firing that spells the shelf's marker doesn't stop the cleaning" {
     Reading { minute: 0, celsius: -173 },
     Reading { minute: 0x484C_46FF, celsius: 0 },
   ]
-  whole = sample() + encode_firing(Firing { ..short_firing(0), readings })
+  whole = sample_memory() + encode_firing(Firing { ..short_firing(0), readings })
   expect cleaned(concat([whole, "FIRE!"])) == whole
 }
 
@@ -312,9 +237,9 @@ test "other files are told apart from damaged ones" {
 }
 
 test "any changed byte is noticed" {
-  for at in 0..sample().size {
+  for at in 0..sample_memory().size {
     for flipped in 1..=255 {
-      var contents = sample()
+      var contents = sample_memory()
       contents[at] ^= u8(flipped)
       expect decode(contents) fails _
     }
@@ -322,5 +247,5 @@ test "any changed byte is noticed" {
 }
 
 test "a file that's cut short is refused" {
-  for size in 4..sample().size { expect decode(sample()[..size]) fails :damaged }
+  for size in 4..sample_memory().size { expect decode(sample_memory()[..size]) fails :damaged }
 }

@@ -42,3 +42,11 @@ pub fn shelf_marker_bytes() -> List<u8> { from_hex("ff53484c46ff") }
 
 // A file with 18 slots, a limit of 1,300 °C and nothing in it.
 pub fn empty_file() -> List<u8> { from_hex("4b494c4e011205140000606a1422") }
+
+// "a" ramps to 600 °C at 100 °C/h and holds for 30 minutes. "ş" jumps to its hold.
+pub fn sample_memory() -> List<u8> {
+  file_of("01 20 0514  02 48001e0000ff 520258006400  02 016101 02c59f00")
+}
+
+// "c" ramps to 600 °C at 100 °C/h and holds for 5 minutes. "ç" has no steps.
+pub fn sample_shelf() -> List<u8> { shelf_of("02  0163 02 5202580064 4800050000  02c3a7 00") }
