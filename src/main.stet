@@ -7,12 +7,11 @@ import system
 import time { Date }
 import ./catalog { Catalog }
 import ./edits { Edit }
+import ./file_changes { DamagedShelf, LogBlocked, cleaned, edited, with_firing }
 import ./firing_log { Firing, decode_log }
 import ./firing_views { NoFiring }
 import ./memory { Limits, Name, Programs, SlotCount, Unfit, pack }
-import ./memory_file {
-  DamagedShelf, LogBlocked, MemoryFile, Unreadable, cleaned, decode, edited, encode, with_firing,
-}
+import ./memory_file { MemoryFile, Unreadable, decode, encode }
 import ./program_views
 import ./readings_csv { BadReadings, parse_readings }
 import ./room

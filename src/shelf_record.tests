@@ -1,7 +1,8 @@
 import ./catalog { Catalog }
+import ./file_changes { edited }
 import ./firing_log { Firing, Reading, encode_firing }
 import ./memory { Limits, pack }
-import ./memory_file { MemoryFile, decode, edited, encode }
+import ./memory_file { MemoryFile, decode, encode }
 import ./samples { sample_memory, sample_shelf, shelf_of }
 
 test "the shelf's bytes are as FORMAT.md says" {

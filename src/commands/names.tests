@@ -1,9 +1,9 @@
 // Programs' names: their accents, and those that look like steps.
 import unicode
 import server/scenarios { CommandResult, run_command, write_file }
+import ../file_changes { edited }
 import ../main { expect_failure, output_of, saved_bytes, saved_steps, with_kiln }
 import ../memory { Name }
-import ../memory_file { edited }
 
 test "a name is found however its accents were typed, and ı isn't i" with scenarios {
   with_kiln(() => {
