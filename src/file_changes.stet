@@ -163,7 +163,6 @@ pub fn cleaned(contents: [u8]) -> List<u8> {
   }
 
   // A file that can be read is refused exactly when its damage may be a shelf.
-  claim if succeeds { not may_have_shelf(decode(contents).log) }
   claim if decode(contents) returns file { fails == may_have_shelf(file.log) }
 
   file = decode(contents)
