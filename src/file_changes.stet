@@ -8,7 +8,7 @@ import ./firing_log {
 }
 import ./memory { Name }
 import ./memory_file { MemoryFile, decode, encode, file_bytes }
-import ./shelf_record { begins_no_shelf, firing_begins_no_shelf, may_have_shelf }
+import ./shelf_record { begins_no_shelf, firing_begins_no_shelf, log_may_hide_shelf }
 
 // Returns the file's new contents after an edit.
 pub fn edited(contents: [u8], typed: Name, request: Edit) -> List<u8> {
@@ -131,9 +131,10 @@ pub fn with_firing(contents: [u8], date: Date, typed: Name, readings: Readings) 
   Recorded { contents: updated, number: all.size }
 }
 
-pub data DamagedShelf {}
+// Some of the log's damage may be a shelf. It could also be a firing whose start was damaged.
+pub data PossibleShelf {}
 
-pub DamagedShelf is Shown {
+pub PossibleShelf is Shown {
   fn text(self) -> Text {
     "some of the damaged bytes may be a shelf, and the only copy of its programs"
   }
@@ -163,10 +164,10 @@ pub fn cleaned(contents: [u8]) -> List<u8> {
   }
 
   // A file that can be read is refused exactly when its damage may be a shelf.
-  claim if decode(contents) returns file { fails == may_have_shelf(file.log) }
+  claim if decode(contents) returns file { fails == log_may_hide_shelf(file.log) }
 
   file = decode(contents)
-  if may_have_shelf(file.log) { fail DamagedShelf {} }
+  if log_may_hide_shelf(file.log) { fail PossibleShelf {} }
 
   found = decode_log(file.log)
   log = without_gaps(file.log, found.gaps)

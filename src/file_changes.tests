@@ -73,7 +73,7 @@ test "cleaning removes damage anywhere, and leaves an untidy memory and the shel
   if sizes[0] == 0 or (sizes[0], filler) == (1, 'F') {
     expect cleaned(damaged) == whole
   } else {
-    expect cleaned(damaged) fails DamagedShelf {}
+    expect cleaned(damaged) fails PossibleShelf {}
   }
 }
 
@@ -92,7 +92,7 @@ test "cleaning keeps the readable firings, wherever records were cut" (
   if log.starts_with("FIRE") or "FIR".starts_with(log[..first_size]) {
     expect decode_log(decode(cleaned(sample_memory() + log)).log) == FiringLog { ..found, gaps: [] }
   } else {
-    expect cleaned(sample_memory() + log) fails DamagedShelf {}
+    expect cleaned(sample_memory() + log) fails PossibleShelf {}
   }
 }
 
@@ -104,7 +104,7 @@ test "a first firing is cleaned away, wherever it was cut or changed, unless its
       var damaged = copy record
       damaged[at] ^= u8(flipped)
       if at < "FIRE".size {
-        expect cleaned(sample_memory() + damaged) fails DamagedShelf {}
+        expect cleaned(sample_memory() + damaged) fails PossibleShelf {}
       } else {
         expect cleaned(sample_memory() + damaged) == sample_memory()
       }
@@ -140,8 +140,8 @@ test "cleaning is refused if a shelf has a changed byte, is cut short or has los
   }
 
   for damage in remains {
-    expect cleaned(programs + damage) fails DamagedShelf {}
-    expect cleaned(concat([programs, damage, firing, "FIRE!"])) fails DamagedShelf {}
+    expect cleaned(programs + damage) fails PossibleShelf {}
+    expect cleaned(concat([programs, damage, firing, "FIRE!"])) fails PossibleShelf {}
   }
 }
 
@@ -166,8 +166,8 @@ test "whatever is left of a shelf is warned of, and is never cleaned away" (
   if remains == sample_shelf() { return }
 
   log = remains + firings.flat_map(firing => encode_firing(firing))
-  expect may_have_shelf(log)
-  expect cleaned(sample_memory() + log) fails DamagedShelf {}
+  expect log_may_hide_shelf(log)
+  expect cleaned(sample_memory() + log) fails PossibleShelf {}
 }
 
 test "a whole firing that spells the shelf's marker doesn't stop the cleaning" {

@@ -10,7 +10,7 @@ import ./steps { Step }
 
 part proofs/firing_log
 
-const marker = "FIRE"
+pub const firing_marker = "FIRE"
 
 pub data Reading { minute: u32, celsius: i16 }
 
@@ -31,7 +31,7 @@ pub data FiringLog { firings: List<Firing>, gaps: List<Gap> }
 pub fn FiringLog.damaged_bytes(self) -> Int { @gaps.sum(gap => gap.end - gap.start) }
 
 pub spec fn record_bytes(firing: Firing) -> List<u8> {
-  body = marker.bytes
+  body = firing_marker.bytes
     + date_bytes(firing.date)
     + name_bytes(firing.name)
     + steps_bytes(firing.steps)
@@ -42,7 +42,7 @@ pub spec fn record_bytes(firing: Firing) -> List<u8> {
 pub fn encode_firing(firing: Firing) -> List<u8> {
   claim result == record_bytes(firing)
 
-  var out = copy marker.bytes
+  var out = copy firing_marker.bytes
   put_date(edit out, firing.date)
   put_name(edit out, firing.name)
   put_steps(edit out, firing.steps)
@@ -68,7 +68,7 @@ spec fn end_of(layout: Layout, count: Int) -> Int { layout.ends.get(count - 1) e
 // bytes before that.
 spec fn follows(log: [u8], after: Int, firing: Firing, end: Int) -> Bool {
   start = end - record_bytes(firing).size
-  after - marker.size <= start <= after and appears_at(log, record_bytes(firing), start)
+  after - firing_marker.size <= start <= after and appears_at(log, record_bytes(firing), start)
 }
 
 spec fn is_laid_out(log: [u8], firings: [Firing], layout: Layout) -> Bool {
@@ -123,14 +123,15 @@ pub fn decode_log(log: [u8]) -> FiringLog {
   claim outside(log, result.gaps).size + result.damaged_bytes() == log.size
 
   var firings = List<Firing>(), gaps = List<Gap>(), read_to = 0, search_from = 0
-  while log[search_from..].find_bytes(marker) is some(offset) {
+  while log[search_from..].find_bytes(firing_marker) is some(offset) {
     decreases log.size - search_from
-    invariant 0 <= read_to <= log.size and read_to - marker.size <= search_from
+    invariant 0 <= read_to <= log.size and read_to - firing_marker.size <= search_from
 
     // Outside the gaps, what's been read is just the firings so far.
     invariant lie_before(gaps, read_to)
     invariant holds_only(outside(log[..read_to], gaps), firings)
-    invariant read_to == 0 or (read_to >= marker.size and lie_before(gaps, read_to - marker.size))
+    invariant read_to == 0
+      or (read_to >= firing_marker.size and lie_before(gaps, read_to - firing_marker.size))
     invariant outside(log[..read_to], gaps).size + gaps.sum(gap => gap.end - gap.start) == read_to
     invariant log_bytes(firings).size + gaps.sum(gap => gap.end - gap.start) >= read_to
     invariant every written: List<Firing>, layout: Layout {
@@ -153,7 +154,7 @@ pub fn decode_log(log: [u8]) -> FiringLog {
             and start <= read_to
             and log[start..].starts_with(record_bytes(written[firings.size]))
         } else {
-          start == next_start(log, written, layout, firings.size) - marker.size
+          start == next_start(log, written, layout, firings.size) - firing_marker.size
             and begins_no_record(log[start..])
         }
       }
@@ -168,7 +169,7 @@ pub fn decode_log(log: [u8]) -> FiringLog {
       }
     }
 
-    search_from = start + marker.size
+    search_from = start + firing_marker.size
     (firing, size) = read_record(log[start..]) catch _ { continue }
     proof record_shape(firing)
     proof record_is_kept(log, gaps, firings, read_to, start, firing)
@@ -178,7 +179,7 @@ pub fn decode_log(log: [u8]) -> FiringLog {
 
     // A record that lost the end of its checksum is made whole again if the next record's marker
     // happens to supply it, so that marker may begin inside this record.
-    search_from = read_to - marker.size
+    search_from = read_to - firing_marker.size
   }
 
   prove every written: List<Firing>, layout: Layout {
@@ -208,14 +209,17 @@ pub fn without_gaps(log: [u8], gaps: [Gap]) -> List<u8> {
 
 // Returns the firing that `bytes` begin with, and the size of its record.
 fn read_record(bytes: [u8]) -> (Firing, Size) {
-  claim if succeeds and bytes.starts_with(marker) { bytes.starts_with(record_bytes(result.0)) }
+  claim if succeeds and bytes.starts_with(firing_marker) {
+    bytes.starts_with(record_bytes(result.0))
+  }
+
   claim if succeeds { result.1 == record_bytes(result.0).size }
   claim every firing: Firing {
     if bytes.starts_with(record_bytes(firing)) { succeeds and result.0 == firing }
   }
 
   var input = cursor.new(bytes)
-  _ = input.bytes(marker.size)
+  _ = input.bytes(firing_marker.size)
   date = read_date(edit input)
   name = read_name(edit input)
   steps = read_steps(edit input)

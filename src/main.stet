@@ -7,7 +7,7 @@ import system
 import time { Date }
 import ./catalog { Catalog }
 import ./edits { Edit }
-import ./file_changes { DamagedShelf, LogBlocked, cleaned, edited, with_firing }
+import ./file_changes { LogBlocked, PossibleShelf, cleaned, edited, with_firing }
 import ./firing_log { Firing, decode_log }
 import ./firing_views { NoFiring }
 import ./memory { Limits, Name, Programs, SlotCount, Unfit, pack }
@@ -15,7 +15,7 @@ import ./memory_file { MemoryFile, Unreadable, decode, encode }
 import ./program_views
 import ./readings_csv { BadReadings, parse_readings }
 import ./room
-import ./shelf_record { may_have_shelf }
+import ./shelf_record { log_may_hide_shelf }
 import ./steps { Celsius, Step, begins_like_step }
 
 // Edits the firing programs in a kiln controller's memory file, and checks its logged firings.
@@ -107,7 +107,7 @@ fn successor(_before: [u8], take after: List<u8>, _keeping: Keeping) -> List<u8>
     :every_byte => decode(after).log.starts_with(decode(_before).log)
     :readable_firings => decode(after).catalog == decode(_before).catalog
       and decode_log(decode(after).log).firings == decode_log(decode(_before).log).firings
-      and not may_have_shelf(decode(_before).log)
+      and not log_may_hide_shelf(decode(_before).log)
   }
 
   after
@@ -165,10 +165,10 @@ fn clean(path: Path) -> Text {
 data Output { text: Text, warning: Text? = none }
 
 fn view_shelf(file: MemoryFile) -> Output {
-  claim (result.warning is not none) == may_have_shelf(file.log)
+  claim (result.warning is not none) == log_may_hide_shelf(file.log)
 
   text = program_views.shelf(file.catalog)
-  if not may_have_shelf(file.log) { return Output { text } }
+  if not log_may_hide_shelf(file.log) { return Output { text } }
   Output { text, warning: "skipped damaged bytes that may be a shelf, so programs may be missing" }
 }
 
@@ -252,7 +252,7 @@ fn main() -> u8 {
       edits.BadEdit(reason) => report_error(refused, "{reason}")
       NoFiring(reason) => report_error(refused, "{reason}")
       LogBlocked(reason) => report_error(refused, "refused: {reason}")
-      DamagedShelf(reason) => report_error(refused, "refused: {reason}")
+      PossibleShelf(reason) => report_error(refused, "refused: {reason}")
       Unfit(reason) => report_error(refused, "refused: {reason}")
       Refusal(details) => report_refusal(details)
       BadReadings(reason) => report_error(bad_input, "{reason}")

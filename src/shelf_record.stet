@@ -4,19 +4,19 @@ import ./fields {
   Malformed, checksum_bytes, name_bytes, steps_bytes, put_checksum, put_name, put_steps,
   read_checksum, read_name, read_steps,
 }
-import ./firing_log { Gap, decode_log }
+import ./firing_log { Gap, decode_log, firing_marker }
 import ./memory { Name, Programs }
 import ./steps { Step }
 
 // This is at both ends, so that a shelf is still recognized if one is damaged. No name can spell
 // it, and the start of a firing can't stand in for its last bytes.
-const marker: List<u8> = [0xFF, 'S', 'H', 'L', 'F', 0xFF]
+const shelf_marker: List<u8> = [0xFF, 'S', 'H', 'L', 'F', 0xFF]
 
 // An empty shelf takes no bytes.
 pub spec fn shelf_bytes(shelf: Programs) -> List<u8> {
   if shelf.size == 0 { return [] }
-  body = marker + entries_bytes(shelf)
-  body + checksum_bytes(body) + marker
+  body = shelf_marker + entries_bytes(shelf)
+  body + checksum_bytes(body) + shelf_marker
 }
 
 pub spec fn shelf_fits(shelf: Programs) -> Bool {
@@ -32,7 +32,7 @@ pub spec fn begins_no_shelf(bytes: [u8]) -> Bool {
 }
 
 pub proof fn firing_begins_no_shelf(bytes: [u8]) {
-  require bytes.is_empty() or bytes.starts_with("FIRE")
+  require bytes.is_empty() or bytes.starts_with(firing_marker)
   claim begins_no_shelf(bytes)
 }
 
@@ -40,10 +40,10 @@ pub fn encode_shelf(shelf: Programs) -> List<u8> {
   claim result == shelf_bytes(shelf)
 
   if shelf.is_empty() { return [] }
-  var out = copy marker
+  var out = copy shelf_marker
   put_entries(edit out, shelf)
   put_checksum(edit out)
-  out.extend(marker)
+  out.extend(shelf_marker)
   out
 }
 
@@ -69,23 +69,29 @@ pub fn split_shelf(bytes: [u8]) -> (Programs, [u8]) {
 }
 
 // Whether any of a log's damage may be what's left of a shelf.
-pub fn may_have_shelf(log: [u8]) -> Bool {
-  claim result == any gap in decode_log(log).gaps { may_be_shelf(log, gap) }
+pub fn log_may_hide_shelf(log: [u8]) -> Bool {
+  claim result == any gap in decode_log(log).gaps { gap_may_be_shelf(log, gap) }
 
   // Most logs needn't be decoded.
-  if log.starts_with("FIRE") and not log.contains(marker) { return false }
-  decode_log(log).gaps.any(gap => may_be_shelf(log, gap))
+  if log.starts_with(firing_marker) and not log.contains(shelf_marker) { return false }
+  decode_log(log).gaps.any(gap => gap_may_be_shelf(log, gap))
 }
 
 // A damaged shelf stays at the start of the log, and may have lost both of its markers.
-fn may_be_shelf(log: [u8], gap: Gap) -> Bool {
-  // Damage is only ruled out if it has no marker, and it follows a whole firing or begins as one.
+fn gap_may_be_shelf(log: [u8], gap: Gap) -> Bool {
+  // Damage is only ruled out if it lacks the shelf's marker, and follows a whole firing or begins
+  // as one. The claim spells a firing's marker as README.md does, so that it checks the code's.
   spec bytes = log[gap.start..gap.end]
   spec begins_as_firing = bytes.starts_with("FIRE") or "FIR".bytes.starts_with(bytes)
-  claim if gap.start > 0 or begins_as_firing { result == bytes.contains(marker) } else { result }
+  claim if gap.start > 0 or begins_as_firing {
+    result == bytes.contains(shelf_marker)
+  } else {
+    result
+  }
 
   damage = log[gap.start..gap.end]
-  damage.contains(marker) or (gap.start == 0 and not "FIRE".starts_with(damage.first_items(4)))
+  damage.contains(shelf_marker)
+    or (gap.start == 0 and not firing_marker.starts_with(damage.first_items(firing_marker.size)))
 }
 
 // Returns the shelf that `bytes` begin with, and the size of its record.
@@ -99,10 +105,10 @@ fn read_shelf(bytes: [u8]) -> (Programs, Size) {
   }
 
   var input = cursor.new(bytes)
-  if input.bytes(marker.size) != marker { fail Malformed {} }
+  if input.bytes(shelf_marker.size) != shelf_marker { fail Malformed {} }
   shelf = read_entries(edit input)
   read_checksum(edit input, bytes)
-  if shelf.is_empty() or input.bytes(marker.size) != marker { fail Malformed {} }
+  if shelf.is_empty() or input.bytes(shelf_marker.size) != shelf_marker { fail Malformed {} }
   (shelf, bytes.size - input.remaining())
 }
 

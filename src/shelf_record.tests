@@ -34,7 +34,7 @@ test "a shelf with any changed byte gives no steps, and is noticed and kept" {
       var damaged = sample_shelf()
       damaged[at] ^= u8(flipped)
       expect_kept_as_damage(damaged)
-      expect may_have_shelf(damaged)
+      expect log_may_hide_shelf(damaged)
     }
   }
 }
@@ -53,7 +53,7 @@ test "a firing whose readings spell the shelf's marker isn't a damaged shelf" (f
     Reading { minute: 0x484C_46FF, celsius: 0 },
   ]
   log = encode_firing(Firing { ..firing, readings })
-  expect log.contains(sample_shelf()[..6]) and not may_have_shelf(log)
+  expect log.contains(sample_shelf()[..6]) and not log_may_hide_shelf(log)
 }
 
 test "a malformed shelf is damage, even with a good checksum" {

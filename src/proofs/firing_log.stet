@@ -3,8 +3,9 @@ part of firing_log
 
 // No year is large enough to begin with the marker's first byte.
 proof fn record_shape(firing: Firing) {
-  claim record_bytes(firing).size > 2 * marker.size
-  claim record_bytes(firing).starts_with(marker) and record_bytes(firing)[marker.size] != marker[0]
+  claim record_bytes(firing).size > 2 * firing_marker.size
+  claim record_bytes(firing).starts_with(firing_marker)
+    and record_bytes(firing)[firing_marker.size] != firing_marker[0]
 }
 
 // Where the record after the first `count` begins, or else the log's end.
@@ -17,12 +18,12 @@ proof fn next_record_follows(log: [u8], written: [Firing], layout: Layout, count
   require is_laid_out(log, written, layout), 0 <= count <= written.size
 
   spec at = next_start(log, written, layout, count)
-  claim end_of(layout, count) - marker.size <= at <= end_of(layout, count)
+  claim end_of(layout, count) - firing_marker.size <= at <= end_of(layout, count)
   claim if count == written.size {
     at == log.size
   } else {
     at < log.size
-      and appears_at(log, marker, at)
+      and appears_at(log, firing_marker, at)
       and log[at..].starts_with(record_bytes(written[count]))
   }
 }
@@ -33,9 +34,9 @@ spec fn begins_no_record(bytes: [u8]) -> Bool {
 
 // The search for the next record starts in the checksum of the last, which may spell the marker.
 proof fn marker_in_checksum_begins_no_record(log: [u8], at: Int, end: Int) {
-  require end - marker.size <= at < end, appears_at(log, marker, at)
-  require end == log.size or appears_at(log, marker, end)
-  claim at == end - marker.size and begins_no_record(log[at..])
+  require end - firing_marker.size <= at < end, appears_at(log, firing_marker, at)
+  require end == log.size or appears_at(log, firing_marker, end)
+  claim at == end - firing_marker.size and begins_no_record(log[at..])
 }
 
 pub proof fn log_with_one_more(firings: [Firing], added: Firing) {
@@ -46,7 +47,7 @@ pub proof fn log_with_one_more(firings: [Firing], added: Firing) {
 }
 
 pub proof fn log_begins_with_marker(firings: [Firing], added: Firing) {
-  claim (log_bytes(firings) + record_bytes(added)).starts_with("FIRE")
+  claim (log_bytes(firings) + record_bytes(added)).starts_with(firing_marker)
 }
 
 proof fn layout_with_one_more(
@@ -92,7 +93,9 @@ proof fn record_is_kept(
   start: Size,
   added: Firing,
 ) {
-  require read_to <= log.size, read_to - marker.size <= start, lie_before(gaps, min(start, read_to))
+  require read_to <= log.size,
+    read_to - firing_marker.size <= start,
+    lie_before(gaps, min(start, read_to))
   require holds_only(outside(log[..read_to], gaps), firings)
   require appears_at(log, record_bytes(added), start)
 
@@ -111,10 +114,10 @@ proof fn record_is_kept(
 
 pub proof fn first_record_begins_log(log: [u8], firings: [Firing]) {
   require holds_only(log, firings)
-  claim log.is_empty() or log.starts_with("FIRE")
+  claim log.is_empty() or log.starts_with(firing_marker)
 
   prove every layout: Layout {
-    if is_laid_out(log, firings, layout) { log.is_empty() or log.starts_with("FIRE") }
+    if is_laid_out(log, firings, layout) { log.is_empty() or log.starts_with(firing_marker) }
   } by {
     next_record_follows(log, firings, layout, 0)
   }
