@@ -83,16 +83,17 @@ fn update<E>(path: Path, keeping: Keeping, change: readonly fn([u8]) -> Update f
     contents = found else fail io.error(path, :missing)
     changed = change(contents)
     message = changed.message
-    successor(contents, changed.contents, keeping)
+    proved_safe_to_save(contents, changed.contents, keeping)
   })
 
   message
 }
 
-// Every command that saves has to prove that its file can be read, and keeps the limits. It keeps
-// the log too, and touches at most one program. Or else it keeps the firings and touches none, and
-// none of the damage may be a shelf.
-fn successor(_before: [u8], take after: List<u8>, _keeping: Keeping) -> List<u8> {
+// Does nothing at run time, and is here for its `proved require` lines. All that `update` saves
+// passes through it, so every command, even one that's added later, has to prove these rules of the
+// very bytes that it saves.
+fn proved_safe_to_save(_before: [u8], take after: List<u8>, _keeping: Keeping) -> List<u8> {
+  // The file can be read and has the same limits, and at most one program has changed.
   proved require decode(after).catalog.memory.limits == decode(_before).catalog.memory.limits
   proved require differ_in_one_at_most(decode(_before).catalog, decode(after).catalog)
 
@@ -103,6 +104,8 @@ fn successor(_before: [u8], take after: List<u8>, _keeping: Keeping) -> List<u8>
     }
   }
 
+  // The log is kept. Or else the programs and the readable firings are, and none of the damage may
+  // be a shelf.
   proved require match _keeping {
     :every_byte => decode(after).log.starts_with(decode(_before).log)
     :readable_firings => decode(after).catalog == decode(_before).catalog

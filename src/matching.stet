@@ -70,9 +70,13 @@ fn match_stage(stage: Stage, readings: [Reading], tolerance: Celsius) -> Outcome
     if not stage.covers(reading.minute) { continue }
     outcome.reading_count += 1
     shortfall = Int(stage.set_point(reading.minute)) - reading.celsius
+
+    // How many °C behind the kiln is, which is negative if it's ahead.
     lag = match (stage.is_cooling, stage.step) {
       (false, _) => shortfall
       (true, :ramp(_, _)) => -shortfall
+      // A hold after cooling is behind either way. If it's too hot, the kiln hasn't finished
+      // cooling, and if it's too cold, the kiln has failed to hold its heat.
       (true, :hold(_)) => shortfall.abs()
     }
 
