@@ -50,12 +50,32 @@ data MatchOptions {
   tolerance: Celsius = 15,  // how many °C a reading may be off
 }
 
-// Older files may have such names, so the other commands take any.
-type NewName = Name where not begins_like_step(it), "looks like a step, but the name comes first"
-
 type Steps = List<Step> where it.size > 0
 
 Options is cli.Cli { file as "FILE", command as "COMMAND" }
+
+// If the name is left out of `add` or `draft`, a step takes its place, and `report_usage` says so.
+// Older files may have such names, so the other commands take any.
+type NewName = Name where not begins_like_step(it)
+
+fn report_usage(e: cli.Error) -> u8 {
+  if not is_name_forgotten(e) { return cli.report(e) }
+  cli.report(cli.invalid("kiln", "NAME: looks like a step, but the name comes first"))
+}
+
+fn is_name_forgotten(e: cli.Error) -> Bool {
+  if e.command is not "add" | "draft" { return false }
+  match e.reason {
+    // If the word is a good Name, it was only rejected as a NewName.
+    :invalid if "{e.name}" == "NAME" and e.position is some(at) => {
+      word: Text = copy Str(Env.args()[at])
+      Name.of(word) is not none
+    }
+    // The arguments are counted before they're read, so a lone step never gets to be a NewName.
+    :too_few => Env.args().last() is some(word) and begins_like_step(word)
+    else => false
+  }
+}
 
 // A file is only written whole: as a new one, or by `update`.
 claim never uses files except [files.read, io.save_new, io.update]
@@ -236,16 +256,6 @@ fn report_refusal(details: Refusal) -> u8 {
   }
 
   exit_code
-}
-
-// The arguments are counted before they're read, so a lone step never gets to be a NewName.
-fn report_usage(e: cli.Error) -> u8 {
-  is_short = e.reason is :too_few and e.command is "add" | "draft"
-  if is_short and Env.args().last() is some(word) and begins_like_step(word) {
-    return cli.report(cli.invalid("kiln", "NAME: looks like a step, but the name comes first"))
-  }
-
-  cli.report(e)
 }
 
 fn main() -> u8 {

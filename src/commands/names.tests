@@ -91,6 +91,23 @@ test "a forgotten name doesn't swallow a step" with scenarios {
   })
 }
 
+test "a wrong step, or a word that could be no name, isn't taken for a forgotten name"
+    with scenarios {
+  verb = each("add", "draft")
+  with_kiln(() => {
+    expect_failure(
+      "k {verb} Karo ramp:950",
+      2,
+      "STEPS must be ramp:CELSIUS@RATE or hold:MINUTES, in whole numbers to 65535 with RATE above 0 (see --help)",
+    )
+    expect_failure(
+      "k {verb} hold:{"1".repeat(251)} hold:1",
+      2,
+      "NAME: must be 1 to 255 bytes of printable text (see --help)",
+    )
+  })
+}
+
 test "a name may be much like a step, and one without steps is told of those" with scenarios {
   verb = each("add", "draft")
   with_kiln(() => {
