@@ -1,9 +1,10 @@
 // All of a file's programs: those that are loaded in the controller, and those on the shelf.
 import unicode
-import ./memory {
-  Limits, Memory, Name, Programs, Unfit, check_temperature, max_shelved, stay_at_or_below,
-}
+import ./memory { Memory, Name, Programs, SlotCount, check_temperature, stay_at_or_below }
 import ./steps { Step }
+
+// The file has one byte for this count.
+const max_shelved = 255
 
 pub type Place = loaded | shelved
 
@@ -21,6 +22,23 @@ pub spec fn can_go_together(memory: Memory, shelf: Programs) -> Bool {
     }
 }
 
+// A program that's too hot is Unfit, on the shelf as it is in the controller.
+pub type BadShelf =
+  | too_long(name: Name, step_count: Size, limit: SlotCount)
+  | shelf_full
+  | loaded_and_shelved(name: Name)
+
+pub BadShelf is Shown {
+  fn text(self) -> Text {
+    match self {
+      :too_long(name, step_count, limit) =>
+        "\"{name}\" needs {step_count} step slots by itself, and the controller has {limit}"
+      :shelf_full => "the shelf holds at most {max_shelved} programs"
+      :loaded_and_shelved(name) => "\"{name}\" is both loaded and on the shelf"
+    }
+  }
+}
+
 pub fn Catalog.new(take memory: Memory, take shelf: Programs = Programs()) -> Catalog {
   claim succeeds == can_go_together(old memory, old shelf)
   claim if succeeds {
@@ -30,11 +48,11 @@ pub fn Catalog.new(take memory: Memory, take shelf: Programs = Programs()) -> Ca
   limits = memory.limits
   check_temperature(shelf, limits.max_celsius)
   for name, steps in shelf {
-    if memory.programs.has(name) { fail Unfit.loaded_and_shelved(name) }
-    if steps.size > limits.max_steps { fail Unfit.too_long(name, steps.size, limits.max_steps) }
+    if memory.programs.has(name) { fail BadShelf.loaded_and_shelved(name) }
+    if steps.size > limits.max_steps { fail BadShelf.too_long(name, steps.size, limits.max_steps) }
   }
 
-  if shelf.size > max_shelved { fail Unfit.shelf_full }
+  if shelf.size > max_shelved { fail BadShelf.shelf_full }
   Catalog { memory, shelf }
 }
 

@@ -1,4 +1,4 @@
-import ./memory { pack }
+import ./memory { Limits, pack }
 
 fn programs_of(take pairs: List<(Name, List<Step>)>) -> Programs { Map.of_pairs(pairs) }
 

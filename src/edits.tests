@@ -1,3 +1,4 @@
+import ./catalog { BadShelf }
 import ./memory { Limits, Unfit }
 import ./slots { follow }
 
@@ -84,8 +85,8 @@ test "shelving frees just a program's own slots, and loading puts it last, as ad
 test "a full shelf takes no more, but its programs can be edited and loaded" {
   var full = shared_memory(8)
   for number in 1..=255 { full = apply(full, "{number}", :draft([:hold(1)])) }
-  expect apply(full, "mugs", :draft([:hold(1)])) fails Unfit.shelf_full
-  expect apply(full, "tiles", :shelve) fails Unfit.shelf_full
+  expect apply(full, "mugs", :draft([:hold(1)])) fails BadShelf.shelf_full
+  expect apply(full, "tiles", :shelve) fails BadShelf.shelf_full
   expect apply(full, "1", :replace(tiles)).shelf["1"] == tiles
   expect apply(apply(full, "1", :load), "tiles", :shelve).shelf.keys()[253..] == ["255", "tiles"]
 }

@@ -5,7 +5,7 @@ import cli
 import io
 import system
 import time { Date }
-import ./catalog { Catalog }
+import ./catalog { BadShelf, Catalog }
 import ./edits { Edit }
 import ./file_changes { LogBlocked, PossibleShelf, cleaned, edited, with_firing }
 import ./firing_log { Firing, decode_log }
@@ -267,6 +267,7 @@ fn main() -> u8 {
       LogBlocked(reason) => report_error(refused, "refused: {reason}")
       PossibleShelf(reason) => report_error(refused, "refused: {reason}")
       Unfit(reason) => report_error(refused, "refused: {reason}")
+      BadShelf(reason) => report_error(refused, "refused: {reason}")
       Refusal(details) => report_refusal(details)
       BadReadings(reason) => report_error(bad_input, "{reason}")
       Unreadable(reason) => report_error(bad_input, "{options.file.text()}: {reason}")

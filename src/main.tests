@@ -1,7 +1,7 @@
 // Runs the real main on a simulated machine. The tests here are of the command line and of files
 // that can't be used. Those in commands/ take a subject each, and share these helpers.
 import server/scenarios { CommandResult, read_file_bytes, run_command, start_command, write_file }
-import ./samples { file_of }
+import ./samples { file_of, sample_memory, shelf_of }
 
 // Çini keeps up to 600 °C, lags on its way to 900 °C, and then cools too slowly.
 pub const slow_firing = """
@@ -80,6 +80,17 @@ test "a file that can't be trusted is refused with the reason, and is left alone
     for command in ["list", "remove a", "record a 2027-01-05 slow.csv", "clean"] {
       expect_failure("k {command}", 2, "k: the file's programs {reason}")
     }
+  })
+}
+
+test "a file whose shelf breaks the rules is refused with the reason" with scenarios {
+  with_kiln(() => {
+    write_file("k", sample_memory() + shelf_of("01  0161 00"))
+    expect_failure(
+      "k list",
+      2,
+      `k: the file's programs can't be run: "a" is both loaded and on the shelf`,
+    )
   })
 }
 

@@ -8,7 +8,6 @@ import ./steps { Celsius, Step }
 // The file has one byte for each of these counts.
 pub type SlotCount = Int where 1 <= it <= 255, "must be from 1 to 255"
 const max_programs = 255
-pub const max_shelved = 255
 
 pub type Name = Text
   where 1 <= it.size <= 255 and is_printable(it), "must be 1 to 255 bytes of printable text"
@@ -53,9 +52,6 @@ pub type Unfit =
   | too_many_steps(needed: Size, limit: SlotCount)
   | too_many_programs
   | never_finishes(name: Name, BadLink)
-  | too_long(name: Name, step_count: Size, limit: SlotCount)
-  | shelf_full
-  | loaded_and_shelved(name: Name)
 
 pub Unfit is Shown {
   fn text(self) -> Text {
@@ -67,10 +63,6 @@ pub Unfit is Shown {
       :too_many_programs => "the controller holds at most {max_programs} programs"
       :never_finishes(name, :loops) => "\"{name}\" loops, and would never finish"
       :never_finishes(name, :leaves_memory) => "\"{name}\" jumps to a step that isn't there"
-      :too_long(name, step_count, limit) =>
-        "\"{name}\" needs {step_count} step slots by itself, and the controller has {limit}"
-      :shelf_full => "the shelf holds at most {max_shelved} programs"
-      :loaded_and_shelved(name) => "\"{name}\" is both loaded and on the shelf"
     }
   }
 }

@@ -1,6 +1,6 @@
 // Reads and writes the controller's file, as FORMAT.md describes it.
 import cursor { Cursor }
-import ./catalog { Catalog }
+import ./catalog { BadShelf, Catalog }
 import ./fields {
   Malformed, checksum_bytes, name_bytes, step_bytes, put_checksum, put_name, put_step,
   read_checksum, read_name, read_step,
@@ -17,7 +17,14 @@ const end_of_program: u8 = 255
 // include a damaged shelf.
 pub data MemoryFile { catalog: Catalog, log: List<u8> }
 
-pub type Unreadable = not_a_memory | other_version(u8) | damaged | unfit(Unfit)
+pub type Unreadable =
+  | not_a_memory
+  | other_version(u8)
+  | damaged
+  | unfit(Unfit)
+  | bad_shelf(BadShelf)
+
+const cannot_run = "the file's programs can't be run"
 
 pub Unreadable is Shown {
   fn text(self) -> Text {
@@ -25,7 +32,8 @@ pub Unreadable is Shown {
       :not_a_memory => "this isn't a kiln memory file"
       :other_version(found) => "the file's format is version {found}, and only {version} is known"
       :damaged => "the file's programs are damaged or cut short"
-      :unfit(reason) => "the file's programs can't be run: {reason}"
+      :unfit(reason) => "{cannot_run}: {reason}"
+      :bad_shelf(reason) => "{cannot_run}: {reason}"
     }
   }
 }
@@ -87,6 +95,7 @@ pub fn decode(contents: [u8]) -> MemoryFile fails Unreadable {
     fail match e {
       Unreadable(reason) => reason
       Unfit(reason) => Unreadable.unfit(reason)
+      BadShelf(reason) => Unreadable.bad_shelf(reason)
       Malformed(_) | cursor.Error(_) => Unreadable.damaged
     }
   }

@@ -67,12 +67,14 @@ test "a malformed shelf is damage, even with a good checksum" {
 }
 
 test "a whole shelf that breaks the rules is refused" {
-  expect decode(sample_memory() + shelf_of("01  0161 00")) fails :unfit(:loaded_and_shelved("a"))
+  expect decode(sample_memory() + shelf_of("01  0161 00")) fails :bad_shelf(
+    :loaded_and_shelved("a")
+  )
   expect decode(sample_memory() + shelf_of("01  0163 01 5205150064")) fails :unfit(
     :too_hot("c", 1301, 1300)
   )
-  expect decode(sample_memory() + shelf_of("01  0163 21 {"4800010000".repeat(33)}")) fails :unfit(
-    :too_long("c", 33, 32)
-  )
+  expect decode(
+    sample_memory() + shelf_of("01  0163 21 {"4800010000".repeat(33)}")
+  ) fails :bad_shelf(:too_long("c", 33, 32))
   expect decode(sample_memory() + sample_shelf() + shelf_of("01  0164 00")) fails :damaged
 }
