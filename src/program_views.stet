@@ -29,41 +29,10 @@ pub fn shelf(catalog: Catalog) -> Text {
 
   var rows: List<List<Text>> = [["Program", "Steps", "Needs"]]
   for name, steps in catalog.shelf {
-    rows.push([name, "{steps.size}", "{slots_needed(memory, steps)}"])
+    rows.push([name, "{steps.size}", "{catalog.slots_needed(steps)}"])
   }
 
   unicode.format_table(rows, [:left, :right, :right]) + usage(memory)
-}
-
-// Counts the steps that come before the longest ending that a loaded program has too.
-fn slots_needed(memory: Memory, steps: [Step]) -> Size {
-  claim result == steps.size
-    or any _, other in memory.programs { ends_alike(steps, other, steps.size - result) }
-  claim every _, other in memory.programs {
-    every size in 0..=steps.size {
-      if ends_alike(steps, other, size) { result <= steps.size - size }
-    }
-  }
-
-  var needed = steps.size
-  for _, other in memory.programs {
-    needed = min(needed, steps.size - shared_ending(steps, other))
-  }
-
-  needed
-}
-
-spec fn ends_alike(a: [Step], b: [Step], size: Int) -> Bool {
-  0 <= size <= min(a.size, b.size)
-    and every back in 1..=size { a[a.size - back] == b[b.size - back] }
-}
-
-fn shared_ending(a: [Step], b: [Step]) -> Size {
-  claim every size: Int { ends_alike(a, b, size) == (0 <= size <= result) }
-
-  var size = 0
-  while size < min(a.size, b.size) and a[a.size - 1 - size] == b[b.size - 1 - size] { size += 1 }
-  size
 }
 
 // Says so if a program is on the shelf, so that nobody looks for it at the kiln.
