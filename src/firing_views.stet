@@ -2,9 +2,11 @@
 import unicode
 import ./catalog { Catalog }
 import ./firing_log { Firing }
-import ./matching { Outcome, match_firing }
+import ./matching { MatchedFiring, Outcome }
 import ./steps { Celsius }
-import ./verdicts { Direction, drift, is_overheated, overheating, unmeasured_from, verdict }
+import ./verdicts {
+  Direction, drift, is_overheated, overheating, stopped_early_at, unmeasured_from, verdict,
+}
 
 pub data NoFiring { number: Int, firing_count: Size }
 
@@ -25,12 +27,12 @@ fn list_rows(firings: [Firing], tolerance: Celsius) -> List<List<Text>> {
   claim every index, firing in firings {
     result[index + 1] is [number, _, _, told]
       and number == "{index + 1}"
-      and told == summary(firing, match_firing(firing, tolerance), tolerance)
+      and told == summary(MatchedFiring(firing, tolerance))
   }
 
   var rows: List<List<Text>> = [["Firing", "Date", "Program", "Result"]]
   for index, firing in firings {
-    told = summary(firing, match_firing(firing, tolerance), tolerance)
+    told = summary(MatchedFiring(firing, tolerance))
     rows.push(["{index + 1}", "{firing.date}", firing.name, told])
   }
 
@@ -44,14 +46,12 @@ pub fn show(catalog: Catalog, firings: [Firing], number: Int, tolerance: Celsius
   // The result depends on the firing's own steps, and not on the programs as they are now.
   claim if succeeds {
     asked_for = firings[number - 1]
-    result.ends_with(
-      "Result: {summary(asked_for, match_firing(asked_for, tolerance), tolerance)}\n"
-    )
+    result.ends_with("Result: {summary(MatchedFiring(asked_for, tolerance))}\n")
   }
 
   if not (1 <= number <= firings.size) { fail NoFiring { number, firing_count: firings.size } }
   firing = firings[number - 1]
-  outcomes = match_firing(firing, tolerance)
+  matched = MatchedFiring(firing, tolerance)
 
   var report =
     "Firing {number}: {firing.name} on {firing.date}, from {firing.readings[0].celsius} °C, "
@@ -61,7 +61,7 @@ pub fn show(catalog: Catalog, firings: [Firing], number: Int, tolerance: Celsius
   }
 
   var rows: List<List<Text>> = [["Step", "From", "To", "Meant to", "Result"]]
-  for index, outcome in outcomes {
+  for index, outcome in matched.outcomes {
     stage = outcome.stage
     for line_index, line in findings(outcome) {
       rows.push(
@@ -74,9 +74,7 @@ pub fn show(catalog: Catalog, firings: [Firing], number: Int, tolerance: Celsius
     }
   }
 
-  report
-    + unicode.format_table(rows, [:right, :right, :right])
-    + "Result: {summary(firing, outcomes, tolerance)}\n"
+  report + unicode.format_table(rows, [:right, :right, :right]) + "Result: {summary(matched)}\n"
 }
 
 fn findings(outcome: Outcome) -> List<Text> {
@@ -107,83 +105,80 @@ fn drift_lines(direction: Direction, outcome: Outcome) -> List<Text> {
   ]
 }
 
-fn summary(firing: Firing, outcomes: [Outcome], tolerance: Celsius) -> Text {
-  spec added = caveats(firing, outcomes, tolerance)
-  claim if verdict(outcomes) is :off(:behind, number, minute) {
+fn summary(matched: MatchedFiring) -> Text {
+  spec added = caveats(matched)
+  claim if verdict(matched.outcomes) is :off(:behind, number, minute) {
     result == "fell behind in step {number}, at {clock(minute)}{added}"
   } else {
     not result.starts_with("fell behind")
   }
 
-  claim if verdict(outcomes) is :off(:ahead, number, minute) {
+  claim if verdict(matched.outcomes) is :off(:ahead, number, minute) {
     result == "ran ahead in step {number}, at {clock(minute)}{added}"
   } else {
     not result.starts_with("ran ahead")
   }
 
-  claim if verdict(outcomes) is :on_track {
+  claim if verdict(matched.outcomes) is :on_track {
     result == "on track at every reading{added}"
   } else {
     not result.starts_with("on track")
   }
 
-  claim if verdict(outcomes) is :nothing_to_compare { result == "no readings to compare{added}" }
+  claim if verdict(matched.outcomes) is :nothing_to_compare {
+    result == "no readings to compare{added}"
+  }
 
-  words = match verdict(outcomes) {
+  words = match verdict(matched.outcomes) {
     :off(:behind, number, minute) => "fell behind in step {number}, at {clock(minute)}"
     :off(:ahead, number, minute) => "ran ahead in step {number}, at {clock(minute)}"
     :on_track => "on track at every reading"
     :nothing_to_compare => "no readings to compare"
   }
 
-  words + caveats(firing, outcomes, tolerance)
+  words + caveats(matched)
 }
 
-// What to add to any verdict.
-fn caveats(firing: Firing, outcomes: [Outcome], tolerance: Celsius) -> Text {
+// What to add to any verdict. verdicts.stet decides when each applies, and they're worded below.
+fn caveats(matched: MatchedFiring) -> Text {
+  // The claims find the end for themselves, so that they check the one that the code uses.
+  spec ends_at = matched.outcomes.last()?.stage.end else 0
+
   // A verdict only stands alone if the last hour was measured, and the kiln didn't overheat after.
-  spec ends_at = outcomes.last()?.stage.end else 0
   claim if result.is_empty() {
-    (any reading in firing.readings { ends_at - 60 <= reading.minute <= ends_at })
-      and every reading in firing.readings {
-        not is_overheated(reading, firing, ends_at, tolerance)
+    (any reading in matched.firing.readings { ends_at - 60 <= reading.minute <= ends_at })
+      and every reading in matched.firing.readings {
+        not is_overheated(reading, matched.firing, ends_at, matched.tolerance)
       }
   }
 
   claim result
-    == early_stop(firing, outcomes)
-      + gap_warning(firing, ends_at)
-      + heat_warning(firing, ends_at, tolerance)
+    == early_stop_caveat(matched.firing, ends_at)
+      + unmeasured_caveat(matched.firing, ends_at)
+      + overheating_caveat(matched.firing, ends_at, matched.tolerance)
 
-  end = outcomes.last()?.stage.end else 0
-  early_stop(firing, outcomes) + gap_warning(firing, end) + heat_warning(firing, end, tolerance)
+  end = matched.end()
+  early_stop_caveat(matched.firing, end)
+    + unmeasured_caveat(matched.firing, end)
+    + overheating_caveat(matched.firing, end, matched.tolerance)
 }
 
-// What to add to the verdict if the readings stop before the program ends.
-fn early_stop(firing: Firing, outcomes: [Outcome]) -> Text {
+fn early_stop_caveat(firing: Firing, end: Int) -> Text {
+  claim result.is_empty() == (stopped_early_at(firing.readings, end) is none)
   claim result.is_empty() or result.starts_with("; the readings stop at ")
-  claim if outcomes.last() is some(last) {
-    result.is_empty() == any reading in firing.readings { reading.minute >= last.stage.end }
-  } else {
-    result.is_empty()
-  }
 
-  last_minute = firing.readings[firing.readings.size - 1].minute
-  if outcomes.last() is some(last) and last_minute < last.stage.end {
-    return "; the readings stop at {clock(last_minute)} of {clock(last.stage.end)}"
-  }
-
-  ""
+  minute = stopped_early_at(firing.readings, end) else return ""
+  "; the readings stop at {clock(minute)} of {clock(end)}"
 }
 
-fn gap_warning(firing: Firing, end: Int) -> Text {
+fn unmeasured_caveat(firing: Firing, end: Int) -> Text {
   claim result.is_empty() == (unmeasured_from(firing.readings, end) is none)
 
   minute = unmeasured_from(firing.readings, end) else return ""
   "; no readings from {clock(minute)} to the end at {clock(end)}"
 }
 
-fn heat_warning(firing: Firing, end: Int, tolerance: Celsius) -> Text {
+fn overheating_caveat(firing: Firing, end: Int, tolerance: Celsius) -> Text {
   claim result.is_empty() == (overheating(firing, end, tolerance) is none)
 
   peak = overheating(firing, end, tolerance) else return ""

@@ -1,3 +1,4 @@
+import ./matching { match_firing }
 import ./memory { Limits, Programs, pack }
 import ./samples { firing_of, readings_of }
 import ./steps { Step }
@@ -11,10 +12,7 @@ fn sample(pairs: [(u32, i16)]) -> Firing {
   firing_of([:ramp(120, 100), :hold(0), :hold(30)], readings_of(pairs))
 }
 
-fn summary_of(pairs: [(u32, i16)]) -> Text {
-  firing = sample(pairs)
-  summary(firing, match_firing(firing, 15), 15)
-}
+fn summary_of(pairs: [(u32, i16)]) -> Text { summary(MatchedFiring(sample(pairs), 15)) }
 
 test "falling behind comes before running ahead" {
   expect summary_of([(0, 20), (30, 90), (70, 90), (90, 80)]) == "fell behind in step 3, at 1:10"
@@ -48,7 +46,7 @@ test "overheating is judged by the first reading and every ramp, and is added to
     ),
   )
   firing = firing_of(steps, readings_of(pairs))
-  expect summary(firing, match_firing(firing, 15), 15) == expected
+  expect summary(MatchedFiring(firing, 15)) == expected
 }
 
 test "a step may be both behind and ahead, or have nothing to judge" {

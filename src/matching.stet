@@ -41,6 +41,24 @@ pub spec fn is_fair(outcome: Outcome, readings: [Reading], tolerance: Celsius) -
     and outcome.reading_count == readings.count(reading => is_during(outcome.stage, reading))
 }
 
+// A firing, with the outcomes of its own steps at one tolerance. It borrows the firing, which may
+// have millions of readings.
+pub type MatchedFiring {
+  pub readonly firing: read Firing,
+  pub readonly tolerance: Celsius,
+  pub readonly outcomes: List<Outcome>,
+}
+  claim @outcomes == match_firing(@firing, @tolerance)
+
+pub fn MatchedFiring.new(firing: Firing, tolerance: Celsius) -> MatchedFiring {
+  claim result.firing == firing and result.tolerance == tolerance
+
+  MatchedFiring { firing, tolerance, outcomes: match_firing(firing, tolerance) }
+}
+
+// The minute at which the program ends, which is 0 if it has no steps.
+pub fn MatchedFiring.end(self) -> Int { @outcomes.last()?.stage.end else 0 }
+
 // Returns an outcome for each of the firing's steps.
 pub fn match_firing(firing: Firing, tolerance: Celsius) -> List<Outcome> {
   claim is_schedule(result.map(outcome => outcome.stage), firing.readings[0].celsius, firing.steps)

@@ -183,6 +183,20 @@ fn readings_off(direction: Direction, outcome: Outcome) -> [Reading] {
   }
 }
 
+// Each of the three caveats to a verdict is decided below, from the readings and the program's end.
+
+// Returns the minute of the last reading, if that's before the program's end.
+pub fn stopped_early_at(readings: Readings, end: Int) -> u32? {
+  claim (result is none) == any reading in readings { reading.minute >= end }
+  claim if result is some(minute) {
+    (any reading in readings { reading.minute == minute })
+      and every reading in readings { reading.minute <= minute }
+  }
+
+  minute = readings[readings.size - 1].minute
+  if minute < end { minute } else { none }
+}
+
 const max_unmeasured_minutes = 60
 
 // Returns the minute of the last reading up to the program's end, if that's over an hour before it
