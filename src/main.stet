@@ -175,6 +175,7 @@ fn record(path: Path, name: Name, date: Date, csv_path: Path) -> Text {
 fn clean(path: Path) -> Text {
   update(path, :readable_firings, found => {
     contents = cleaned(found)
+    prove not log_may_hide_shelf(decode(found).log)  // `proved_safe_to_save` needs this.
     removed = found.size - contents.size
     if removed == 0 {
       return Update { contents, message: "There's nothing to remove.\n" }
