@@ -123,57 +123,48 @@ If some of the damage may be a shelf, `shelf` warns of it and `clean` is refused
 
 After 3 or 141, an edit or a firing has still been saved, so don't repeat it.
 
-## What's proved, and what's tested
-The proofs are about runs that finish. That none panics or runs out of memory is only tested, up to 255 slots, 255 loaded and 255 shelved programs, a firing of a million readings, and 100,000 torn records.
+## What's proved, and what's only tested
+What's proved holds for every input, in any run that finishes. What's only tested has been tried on examples. In short, the rules for editing programs, judging a firing and cleaning the log are proved. Reading what you type, most of the printing, and saving to the disk are only tested. `stet prove --list-claims` lists all of the claims exactly.
 
-The proofs cover working out a file's new contents. That a command then saves those very contents is only tested.
+### Editing
+These rules are proved:
+- An edit does just what you asked to your program, and never changes or moves anybody else's.
+- An edit is accepted if it makes sense, and there's any way to fit the outcome within the limits.
+- Each loaded program runs exactly its steps and then stops. The limits on slots and temperature are kept, and packing uses as few slots as any layout could.
+- An edit or a `record` finds a program however its accents were typed, and no new program gets a step for its name.
 
-**Proved,** of programs:
-- An edit that's accepted does just what was asked to its own program. No other program changes, appears, disappears or moves to or from the shelf. That covers `shelve` and `load`, which keep the program's steps, and `draft`. No other edit moves a program.
-- A program that's added, drafted or moved comes last in its new place.
-- No new program gets a name that begins with `ramp:` or `hold:`.
-- No name is both loaded and shelved. The shelf has at most 255 programs, and none is too hot or has more steps than the controller has slots.
-- An edit is accepted if it makes sense for that program, and there's any way to lay out the outcome within the limits.
-- In any memory that's packed or accepted from a file, each loaded program's slots run exactly its steps and then stop, and the step and temperature limits are kept. Slots that keep those rules are never refused.
-- Packing stores no ending twice, and no slot that no program uses. No other layout of the same programs is smaller.
-- An edit or a `record` finds a program however its accents were typed, and never under a name that differs otherwise. Unicode's NFC decides which is which. That `show` and `firing` do too is only tested.
+It's only tested that `list` and `show` say rightly who shares a step, and that `show` and `firing` match accents too.
 
-**Proved,** of making room:
-- Once you've shelved the programs that a refusal chooses, your request is accepted. If you shelve only some of them, it isn't. The shelf may not have room for them all.
-- The choice is never empty if shelving others would make room for your `add`, `load` or edit of a loaded program. It has only loaded programs, and never yours.
-- The Needs column of `shelf` counts a program's steps, less the longest ending that a loaded program has too.
-- It's only tested that a refusal always reaches a choice, spares the programs that were fired most recently, and prints the names in order.
+### The shelf
+These rules are proved:
+- Moving a program keeps its steps, no name is both loaded and shelved, and the shelf keeps its limits.
+- Once you've shelved the programs that a refusal chooses, your request is accepted. If you shelve only some of them, it isn't. The choice never includes your own program.
+- The figure for Needs is a program's steps, less the longest ending that a loaded program has too.
 
-**Proved,** of the file's bytes:
-- A memory and its shelf read back as they were written, and so does a firing's record. Nothing is accepted as any of them unless it's exactly what would be written for it, checksum included. An empty shelf takes no bytes.
-- A damaged shelf counts as part of the log, so edits and `record` keep its bytes.
-- An edit's new bytes read back as the edited programs and the same log. That's checked again before each save.
-- An undamaged log gives all of its firings, in order. However damaged a log is, no firing is made up or altered, and every byte outside the firings that were found is counted as damage.
-- If the log is undamaged, a firing of any program can be recorded. It reads back with the given date and readings, the program's present steps and the next number. The programs and the earlier firings read back as before.
-- A file's new contents can always be read, and have the same limits. At most one program has changed or moved. Every command but `clean` keeps every byte of the log that it read.
-- A command saves at most once, and only a whole file. `list`, `shelf`, `show`, `firings` and `firing` never save.
+It's only tested that a refusal always reaches a choice, spares the programs that were fired most recently, and prints the names.
 
-**Proved,** of `clean`:
-- The same firings can be read afterwards, byte for byte and in the same order, and no damage is left.
-- The limits and the programs, loaded or shelved, are unchanged.
-- The file gets shorter by just the bytes that the reports skipped. If there are none, `clean` accepts the file and leaves its contents as they were.
-- It's refused exactly when some damage may be a shelf, by the rule above, and `shelf` has a warning for exactly those files. Printing that warning is only tested.
-- It's only tested that every whole firing in a damaged log is found, and that the rule covers what's left of a shelf. It misses one whose start has been overwritten with `FIRE` and whose last marker is damaged too.
+### Firings
+These rules are proved:
+- If the log is undamaged, a firing of any program can be recorded. It reads back with its date, its readings and the program's present steps, and the earlier firings are unchanged.
+- Each step takes over where the one before ended, and lasts as long as its rate or its hold says. A reading during a step counts as behind or ahead exactly when it's further from that schedule than the tolerance.
+- The result says "fell behind" exactly when some reading was behind, with the step and time of the earliest. If none was, the same goes for "ran ahead". It says "on track" exactly when some reading was judged and none was off.
+- Each of the three warnings is added exactly when it applies.
+- The figures for the warnings, and for a step that was off, are worked out correctly.
 
-**Proved,** of a firing that has been read from the log:
-- Each step takes over where the one before ended, and lasts as long as its rate or its hold says. A ramp's set point stays within a degree of a straight line, and arrives on time.
-- Each reading after minute 0, up to the program's end, belongs to exactly one step, and is counted there.
-- A reading counts as behind or ahead exactly when it's further than the tolerance from its step's set point. If one was too cold in a hold, the result is "fell behind".
-- The result says "fell behind" exactly when some reading was behind, with the step and time of the earliest. If none was, the same goes for "ran ahead". It says "on track" exactly when some reading was judged and none was off. It adds that the readings stop, exactly when they do so before the program ends.
-- It adds each of the two warnings about readings after the end exactly when it applies, and their figures are right. Putting them into words is only tested.
-- `firing` ends with that result, and `firings` gives the same one for that firing. Laying out its table is only tested.
-- For a step that was behind or ahead, the figures are right: how many readings, the first, the last, and the one furthest from its set point either way, the earliest if they tie, and by how much. Putting them into the step's row is only tested.
+If the log is damaged, every `record` checks that the new firing and the earlier ones read back, and otherwise saves nothing. It's only tested that every row of a CSV file gives its reading, and that those figures are put into the right words and rows.
 
-**Checked on every `record`:** even if the log is damaged, the new firing reads back last and the earlier ones are unchanged, or nothing is saved.
+### The file and `clean`
+These rules are proved:
+- Programs and firings read back as they were written. However damaged a log is, no firing is made up or altered.
+- A file's new contents can always be read, and every command but `clean` keeps every byte of the log. Commands that only show something never save.
+- `clean` removes just the bytes that the reports skipped, and leaves the programs and the readable firings as they were.
+- On a file that can be read, `clean` is refused exactly when some damage may be a shelf, by the rule above.
 
-**Only tested:**
-- That the layout which the proofs use is the one in FORMAT.md, by hand-written files and a second reader.
-- That the checksum notices damage, and that a damaged log is read quickly.
-- That a crash, a full disk or two people at once leave a whole file, and lose no edit, move or firing that was reported as saved.
-- That the command line and a CSV file are read correctly, with a reading for every row, and reach the proved functions as they were meant.
-- The rest of what's printed, including who shares a step, that a program is on the shelf, whether a program has changed since a firing and the warning about damage, and the exit codes.
+It's only tested that the checksums notice damage, that every whole firing in a damaged log is found, and that the rule covers what's left of a shelf. The rule misses a shelf whose start has been overwritten with `FIRE` and whose last marker is damaged too.
+
+### Every command
+These are only tested:
+- The command line is read as you meant it, and the messages and exit codes are right.
+- The contents that were worked out are the ones that are saved, in the layout that FORMAT.md gives.
+- A crash, a full disk or two people at once leave a whole file, and lose nothing that was reported as saved.
+- No command panics or runs out of memory. That's been tried with 255 slots, 255 loaded and 255 shelved programs, a firing of a million readings, and 100,000 torn records.
