@@ -16,9 +16,6 @@
 13. If my firing fell behind, I'm told in which step and when. If it didn't, I'm not told that it did. If my kiln was too cold in a hold, or overheated after its program, the result is never just "on track" or "ran ahead".
 
 ## Other rules
-- The card is out of the controller while anyone edits. A firing that the controller appended during an edit could be lost.
-- The controller runs each step by the clock, and doesn't wait for a slow kiln. "Behind" is more than 15 °C off that schedule, unless another tolerance is asked for.
-- Each file holds its own limits. A new one has 32 step slots and allows 1,300 °C, unless others are asked for.
 - A file is refused whole, with its firings, if its memory loops or breaks its own limits. So is one whose shelf is undamaged but breaks rule 4 or 5, and one with two undamaged shelves in a row.
 - Names differ by case, and ı isn't i. An accent matches whether it's typed as one character or two, in the log too.
 - Names that only look alike, such as "Çini" and "Çini ", are different programs. So are two spellings of one accent, if something else wrote both into the file, and then a command takes the one that's spelled as it was typed.
@@ -27,19 +24,15 @@
 - `shelve` and `draft` put a program at the end of the shelf, and `load` at the end of `list`. An edit leaves it where it is.
 - `shelve`, `draft`, `show`, `replace`, `insert`, `change` and `delete` first print "NAME is on the shelf." if that's where the program ends up, with the name as the file spells it.
 - To choose what to shelve, a refusal starts with the requested program as it would be afterwards. It takes the other loaded programs by the latest date among their readable firings: latest first, never fired last, and ties in `list`'s order. It keeps each that fits with those kept so far, in slots and in the number of programs, and names the rest in `list`'s order.
-- A refusal names programs to shelve even if the shelf has no room for them.
-- Nobody uses a copy of this command from before the shelf. It would let you `add` a name that's shelved, and this version would then refuse the file.
-- One wrong byte makes all of a shelf's programs unreadable, and there's no repair. Its names are free again, and `shelve` and `draft` start a new shelf.
-- `firings` and `firing` count a damaged shelf as damage in the log. A refused `clean` removes nothing, even if a firing is torn too, so the warnings then go on for good.
-- `clean` writes a large figure as the reports' warning does, as in "1,200 damaged bytes".
+- A copy of this command from before the shelf mustn't be used. It would let you `add` a name that's shelved, and this version would then refuse the file.
+- A damaged shelf counts as damage in the log, for `firings` and `firing` too. Its names are free again, and `shelve` and `draft` start a new shelf.
+- A large count of damaged bytes has commas, as in "1,200 damaged bytes".
 - A record that lacks only the end of its checksum is readable if the next record's `FIRE` happens to supply it. The two then share those bytes, and `clean` leaves them so.
 - An edit to a shared ending needs slots of its own, so even deleting a step can be refused when the memory is full.
 - A hold has no temperature of its own. It keeps the one before it, or the kiln's first reading if it comes first. So the same hold can be shared by programs that reach it at different temperatures.
 - Deleting a program's last remaining step leaves it empty, and it then finishes at once.
-- A firing's schedule starts from its reading at minute 0. A ramp's time is rounded up to a whole minute.
-- A reading at the minute where one step ends belongs to that step. Readings after the program's end belong to no step. A program with no steps ends at minute 0.
-- In a ramp, behind means too cold while heating, or too hot while cooling, and ahead is the opposite.
-- In any hold, too cold is behind. Too hot is behind if the last ramp that moved was cooling, and then both are counted together. Otherwise it's ahead.
+- A reading at the minute where one step ends belongs to that step. A program with no steps ends at minute 0.
+- A hold follows cooling if the last ramp that moved was cooling. Its readings that were too hot and too cold are then counted together.
 - Firings are numbered in the log's order, counting only those that can be read.
 - `record` is refused if a damaged record would run into the new one and hide it. That needs its checksum to match by chance, about 1 time in 4 billion. If the controller appended the new one, it's hidden, and the reports count the rest of it as damage.
-- Readings in a CSV file are whole minutes and whole degrees, in the columns `minute` and `celsius`, with commas between. They start at minute 0 and go forward. A lone CR in a quoted cell counts as a line break.
+- A lone CR in a quoted cell of a CSV file counts as a line break.
