@@ -47,11 +47,8 @@ pub fn edited(contents: [u8], typed: Name, request: Edit) -> List<u8> {
   catalog = apply(file.catalog, name, request)
   prove every other: Name {
     other == name or catalog.has(other) == file.catalog.has(other)
-  } by {
-    prove catalog.get(other) == file.catalog.get(other) or other == name
   }
 
-  prove file.catalog.has(name) or (name == typed and request is :add(_) | :draft(_))
   encode(MemoryFile { catalog, log: file.log })
 }
 

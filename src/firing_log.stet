@@ -126,9 +126,9 @@ pub fn decode_log(log: [u8]) -> FiringLog {
   while log[search_from..].find_bytes(firing_marker) is some(offset) {
     decreases log.size - search_from
     invariant 0 <= read_to <= log.size and read_to - firing_marker.size <= search_from
+    invariant lie_before(gaps, read_to)
 
     // Outside the gaps, what's been read is just the firings so far.
-    invariant lie_before(gaps, read_to)
     invariant holds_only(outside(log[..read_to], gaps), firings)
     invariant read_to == 0
       or (read_to >= firing_marker.size and lie_before(gaps, read_to - firing_marker.size))
